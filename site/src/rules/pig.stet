@@ -1,0 +1,130 @@
+// What a guinea pig hears, what it learns from that, and when it squeals.
+import ./sound { Place, Sound, sound_count }
+
+pub type Percent = Int where 0 <= it <= 100
+
+// A pig squeals at anything over its `threshold`. Each lesson moves an expectation by `quickness`
+// percent of the way to 100, or to 0. It sits `x` along the run.
+pub table Character | label: Str | threshold: Percent | quickness: Percent | x: Int {
+  biscuit           | "Biscuit"  | 50                 | 40                 | 440
+  mabel             | "Mabel"    | 40                 | 50                 | 550
+  pickle            | "Pickle"   | 30                 | 60                 | 660
+  admiral           | "Admiral"  | 55                 | 30                 | 770
+}
+
+const run_y = 475
+
+pub fn Character.place(self) -> Place { Place { x: @x, y: run_y } }
+
+pub fn Character.can_hear(self, sound: Sound) -> Bool { sound.reaches(@place()) }
+
+claim every character: Character { character.can_hear(:fridge) }
+
+// A guinea pig is certain that something means lettuce, so its expectations add up to at least
+// this.
+pub const least_hope = 100
+
+pub type Pig {
+  pub readonly character: Character,
+  // How strongly each sound makes it expect lettuce.
+  expectations: [Percent; sound_count],
+  // For how many more ticks each sound will ring in its ears.
+  echoes: [Size; sound_count] = [0; sound_count],
+  pub readonly leaves_eaten: Size = 0,
+}
+  claim @expectations.sum() >= least_hope
+  claim every sound: Sound { @echoes[Int(sound)] == 0 or @character.can_hear(sound) }
+
+// A pig starts out trusting the fridge, apart from a `share` that it has given to an old habit.
+pub fn Pig.new(character: Character, habit: Sound = :fridge, share: Percent = 0) -> Pig {
+  claim result.character == character and result.leaves_eaten == 0
+  claim every sound: Sound { not result.is_hearing(sound) }
+
+  var expectations: [Percent; sound_count] = [0; sound_count]
+  expectations[Int(Sound.fridge)] = least_hope - share
+  expectations[Int(habit)] += share
+  Pig { character, expectations }
+}
+
+pub fn Pig.expectation(self, sound: Sound) -> Percent { @expectations[Int(sound)] }
+
+pub fn Pig.echo(self, sound: Sound) -> Size { @echoes[Int(sound)] }
+
+pub fn Pig.is_hearing(self, sound: Sound) -> Bool { @echo(sound) > 0 }
+
+// The combined strength of the sounds that are in its ears.
+pub fn Pig.excitement(self) -> Int {
+  Sound.all.sum(sound => if @is_hearing(sound) { @expectation(sound) } else { 0 })
+}
+
+pub fn Pig.is_squealing(self) -> Bool {
+  claim result
+    == (Sound.all.filter(sound => @is_hearing(sound)).sum(sound => @expectation(sound))
+      > @character.threshold)
+
+  @excitement() > @character.threshold
+}
+
+// How much hope it has beyond the least that it can live with. That's all that it can unlearn.
+pub fn Pig.spare_hope(self) -> Int { @expectations.sum() - least_hope }
+
+// A sound teaches nothing by itself. That waits on what follows.
+pub fn Pig.hear(edit self, sound: Sound) {
+  claim identical(self, Pig { ..old self, echoes: @echoes })
+  claim every other: Sound {
+    @echo(other)
+      == if other == sound and @character.can_hear(sound) { sound.linger } else { old @echo(other) }
+  }
+
+  if @character.can_hear(sound) { @echoes[Int(sound)] = sound.linger }
+}
+
+// A leaf strengthens every sound that's still in the pig's ears, and puts them out of its mind.
+pub fn Pig.eat(edit self) {
+  claim @character == old @character and @leaves_eaten == old @leaves_eaten + 1
+  claim every sound: Sound {
+    before = old @expectation(sound)
+    gain = if old @is_hearing(sound) { lesson(100 - before, @character.quickness) } else { 0 }
+    @expectation(sound) == before + gain and not @is_hearing(sound)
+  }
+
+  for sound in Sound.all {
+    if not @is_hearing(sound) { continue }
+    @expectations[Int(sound)] += lesson(100 - @expectation(sound), @character.quickness)
+    @echoes[Int(sound)] = 0
+  }
+
+  @leaves_eaten += 1
+}
+
+// A tick goes by with no lettuce, and any sound that dies away has let the pig down.
+pub fn Pig.wait(edit self) {
+  claim @character == old @character and @leaves_eaten == old @leaves_eaten
+  claim every sound: Sound { @echo(sound) == max(old @echo(sound) - 1, 0) }
+  claim every sound: Sound {
+    before = old @expectation(sound)
+    full_loss = if old @echo(sound) == 1 { lesson(before, @character.quickness) } else { 0 }
+    loss = before - @expectation(sound)
+    0 <= loss <= full_loss and (loss == full_loss or @spare_hope() == 0)
+  }
+
+  for sound in Sound.all { @fade(sound) }
+}
+
+fn Pig.fade(edit self, sound: Sound) {
+  if @echo(sound) == 1 {
+    loss = min(lesson(@expectation(sound), @character.quickness), @spare_hope())
+    @expectations[Int(sound)] -= loss
+  }
+
+  if @is_hearing(sound) { @echoes[Int(sound)] -= 1 }
+}
+
+// The part of a gap that one lesson closes. It's rounded up, so that small gaps close too.
+fn lesson(gap: Percent, quickness: Percent) -> Percent {
+  claim gap * quickness <= result * 100 < gap * quickness + 100
+  claim result <= gap
+  claim (result > 0) == (gap > 0 and quickness > 0)
+
+  (gap * quickness + 99) / 100
+}
