@@ -111,6 +111,22 @@ pub fn Pig.wait(edit self) {
   for sound in Sound.all { @fade(sound) }
 }
 
+// A leaf lands before the tick's new sounds are made, so only earlier ones get the credit for it.
+pub fn Pig.live_through_tick(edit self, sounds: [Sound], gets_leaf: Bool) {
+  claim has_learned_fairly(old self, self)
+  claim @leaves_eaten == old @leaves_eaten + if gets_leaf { 1 } else { 0 }
+  claim every sound: Sound {
+    fading = if gets_leaf { 0 } else { max(old @echo(sound) - 1, 0) }
+    @echo(sound)
+      == if sounds.has(sound) and @character.can_hear(sound) { sound.linger } else { fading }
+  }
+
+  if gets_leaf { @eat() } else { @wait() }
+  for sound in Sound.all {
+    if sounds.has(sound) { @hear(sound) }
+  }
+}
+
 fn Pig.fade(edit self, sound: Sound) {
   if @echo(sound) == 1 {
     loss = min(lesson(@expectation(sound), @character.quickness), @spare_hope())
@@ -127,4 +143,15 @@ fn lesson(gap: Percent, quickness: Percent) -> Percent {
   claim (result > 0) == (gap > 0 and quickness > 0)
 
   (gap * quickness + 99) / 100
+}
+
+// An expectation changes only if its sound was in the pig's ears. It rises only with a leaf, and
+// falls only when the sound dies away without one.
+pub spec fn has_learned_fairly(before: Pig, after: Pig) -> Bool {
+  leaves = after.leaves_eaten - before.leaves_eaten
+  after.character == before.character and 0 <= leaves <= 1 and every sound: Sound {
+    change = after.expectation(sound) - before.expectation(sound)
+    (change <= 0 or (before.is_hearing(sound) and leaves == 1))
+      and (change >= 0 or (before.echo(sound) == 1 and leaves == 0))
+  }
 }

@@ -1,0 +1,163 @@
+// One night: an evening of lessons, and then the raid.
+import ./baby { Baby, Depth }
+import ./pig { Pig, has_learned_fairly }
+import ./schedule { Noise }
+import ./sound { Sound }
+import ./time { last_chance, midnight, ticks_per_second }
+
+// How long the door has to be held to toss lettuce, and to finish the raid.
+pub const toss_ticks = 16
+pub const raid_ticks = 6 * ticks_per_second
+
+pub data Setup { pigs: List<Pig>, schedule: List<Noise>, leaves: Size, sleep_depth: Depth }
+
+pub type Ending = snack | baby_woke | squealed | let_go | dozed_off
+pub type Stage = evening | lurking | raiding | over(Ending)
+
+pub type Night {
+  pub readonly schedule: List<Noise>,
+  pub readonly pigs: List<Pig>,
+  pub readonly baby: Baby,
+  pub readonly leaves_bought: Int,
+  pub readonly leaves_left: Size,
+  pub readonly tick: Size = 0,
+  pub readonly stage: Stage = :evening,
+  // For how many ticks the fridge has been open, or none if it's shut.
+  pub readonly held: Size? = none,
+}
+  // Every leaf is in the fridge or in exactly one pig.
+  claim @leaves_left + @pigs.sum(pig => pig.leaves_eaten) == @leaves_bought
+  // No raid goes on through a squeal, and none is won over one or with the baby awake.
+  claim if @stage is :raiding | :over(:snack) {
+    every pig in @pigs { not pig.is_squealing() }
+  }
+  claim if @stage == :over(:snack) { @held == raid_ticks and not @baby.is_awake() }
+  claim if @stage == :raiding { (@held else raid_ticks) < raid_ticks }
+
+pub fn Night.new(setup: Setup) -> Night {
+  Night {
+    schedule: setup.schedule,
+    pigs: setup.pigs,
+    baby: Baby(setup.sleep_depth),
+    leaves_bought: setup.leaves + setup.pigs.sum(pig => pig.leaves_eaten),
+    leaves_left: setup.leaves,
+  }
+}
+
+pub fn Night.is_over(self) -> Bool { @stage is :over(_) }
+
+pub fn Night.squealers(self) -> Size { @pigs.count(pig => pig.is_squealing()) }
+
+// After midnight, this begins the raid.
+pub fn Night.open_fridge(edit self) {
+  claim have_same_lessons(@pigs, old @pigs) and @leaves_left == old @leaves_left
+  claim if @stage == :raiding and old @stage != :raiding { old @stage == :lurking and @held == 0 }
+
+  if @is_over() or @held is not none { return }
+  @held = 0
+  sound_out(edit @pigs, :fridge)
+  if @stage == :evening { return }
+  if @pigs.any(pig => pig.is_squealing()) {
+    @baby.wake()
+    @stage = :over(:squealed)
+  } else {
+    @stage = :raiding
+  }
+}
+
+// There's only one raid, so letting go of it ends the night.
+pub fn Night.shut_fridge(edit self) {
+  claim @pigs == old @pigs and @leaves_left == old @leaves_left
+  claim @stage == if old @stage == :raiding { Stage.over(:let_go) } else { old @stage }
+
+  if @is_over() { return }
+  if @stage == :raiding { @stage = :over(:let_go) }
+  @held = none
+}
+
+// Skips whatever is left of the evening. The pigs hear none of it.
+pub fn Night.skip_to_midnight(edit self) {
+  claim @pigs == old @pigs and @leaves_left == old @leaves_left
+  claim @stage == if old @stage == :evening { Stage.lurking } else { old @stage }
+
+  if @stage != :evening { return }
+  @tick = midnight
+  @stage = :lurking
+  @held = none
+}
+
+// Whether the coming tick makes this sound. The fridge rattles for as long as it's being raided.
+pub fn Night.will_sound(self, sound: Sound) -> Bool {
+  schedule.is_made(@schedule, sound, @tick + 1) or (sound == :fridge and @stage == :raiding)
+}
+
+// Whether the coming tick completes a long hold. Both hands are busy in a raid, so that never does.
+pub fn Night.will_toss(self) -> Bool { @stage == :evening and @held == toss_ticks - 1 }
+
+// One tick goes by.
+pub fn Night.advance(edit self) {
+  claim @pigs.size == old @pigs.size
+  claim if old @is_over() { identical(self, old self) }
+  claim @leaves_left
+    == old @leaves_left - if old @will_toss() { min(old @leaves_left, @pigs.size) } else { 0 }
+  claim every i, pig in @pigs { has_learned_fairly(old @pigs[i], pig) }
+
+  // A sound enters a pig's ears when it's made within earshot, and at no other time.
+  claim if not old @is_over() {
+    every i, pig in @pigs {
+      every sound: Sound {
+        if old @will_sound(sound) and pig.character.can_hear(sound) {
+          pig.echo(sound) == sound.linger
+        } else {
+          pig.echo(sound) <= max(old @pigs[i].echo(sound) - 1, 0)
+        }
+      }
+    }
+  }
+
+  // A raid gains one tick at a time, and it's the only way to the snack.
+  claim if @stage is :raiding | :over(:snack) and not old @is_over() {
+    old @stage == :raiding and (@held else 0) == (old @held else 0) + 1
+  }
+
+  if @is_over() { return }
+  sounds = Sound.all.filter(sound => @will_sound(sound))
+  tossed = if @will_toss() { min(@leaves_left, @pigs.size) } else { 0 }
+
+  // When there aren't enough leaves to go round, they go to the pigs that are nearest the fridge.
+  for i, edit pig in @pigs { pig.live_through_tick(sounds, gets_leaf: i < tossed) }
+  @leaves_left -= tossed
+  @tick += 1
+  @held = @held.map(ticks => ticks + 1)
+
+  squealers = @pigs.count(pig => pig.is_squealing())
+  @baby.listen(squealers)
+  @stage = next_stage(@stage, @tick, @held, squealers > 0, @baby.is_awake())
+  if @stage == :over(:squealed) { @baby.wake() }
+
+  // A hold that runs into midnight mustn't use up the one raid.
+  if @stage == :lurking { @held = none }
+}
+
+fn next_stage(stage: Stage, tick: Size, held: Size?, is_noisy: Bool, is_awake: Bool) -> Stage {
+  match stage {
+    :raiding if is_noisy => :over(:squealed)
+    :raiding if held == raid_ticks => :over(:snack)
+    :evening | :lurking if is_awake => :over(:baby_woke)
+    :evening if tick >= midnight => :lurking
+    :lurking if tick >= last_chance => :over(:dozed_off)
+    else => stage
+  }
+}
+
+fn sound_out(edit pigs: List<Pig>, sound: Sound) {
+  for edit pig in pigs { pig.hear(sound) }
+}
+
+spec fn have_same_lessons(pigs: [Pig], others: [Pig]) -> Bool {
+  pigs.size == others.size and every i, pig in pigs {
+    pig.character == others[i].character
+      and pig.leaves_eaten == others[i].leaves_eaten
+      and every sound: Sound { pig.expectation(sound) == others[i].expectation(sound) }
+  }
+}
