@@ -24,9 +24,19 @@ fn hold(edit night: Night, ticks: Int) {
 
 fn eaten(night: Night) -> List<Int> { night.pigs.map(pig => Int(pig.leaves_eaten)) }
 
-// This pig is quiet at the fridge and at the cuckoo, but squeals at the two together.
+// This pig expects 27 of the fridge and 25 of the cuckoo, so it squeals only at the two together.
 fn lurking_night() -> Night {
-  var night = night_with([Pig(:biscuit, habit: :cuckoo, share: 50)])
+  var pig = Pig(:biscuit, habit: :cuckoo, share: 25)
+  for _ in 0..2 {
+    pig.hear(:kettle)
+    pig.eat()
+  }
+
+  pig.hear(:fridge)
+  for _ in 0..30 { pig.wait() }
+  pig.hear(:fridge)
+  for _ in 0..30 { pig.wait() }
+  var night = night_with([pig])
   night.skip_to_midnight()
   night
 }

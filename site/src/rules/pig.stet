@@ -6,10 +6,10 @@ pub type Percent = Int where 0 <= it <= 100
 // A pig squeals at anything over its `threshold`. Each lesson moves an expectation by `quickness`
 // percent of the way to 100, or to 0. It sits `x` along the run.
 pub table Character | label: Str | threshold: Percent | quickness: Percent | x: Int {
-  biscuit           | "Biscuit"  | 50                 | 40                 | 440
-  mabel             | "Mabel"    | 40                 | 50                 | 550
-  pickle            | "Pickle"   | 30                 | 60                 | 660
-  admiral           | "Admiral"  | 55                 | 30                 | 770
+  biscuit           | "Biscuit"  | 40                 | 40                 | 440
+  mabel             | "Mabel"    | 30                 | 45                 | 550
+  pickle            | "Pickle"   | 20                 | 60                 | 660
+  admiral           | "Admiral"  | 45                 | 25                 | 770
 }
 
 const run_y = 475

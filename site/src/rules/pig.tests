@@ -71,19 +71,20 @@ test "a sound gets credit up to its last tick, and none after" {
 }
 
 test "a pig is quiet at its threshold, and squeals just past it" {
-  var level = Pig(:biscuit, habit: :cuckoo, share: 50)
-  var over = Pig(:biscuit, habit: :cuckoo, share: 51)
+  var level = Pig(:biscuit, habit: :cuckoo, share: 40)
+  var over = Pig(:biscuit, habit: :cuckoo, share: 41)
   level.hear(:cuckoo)
   over.hear(:cuckoo)
   expect not level.is_squealing() and over.is_squealing()
 }
 
 test "two sounds that are each too weak add up to a squeal, which a leaf stops" {
-  var pig = Pig(:admiral, habit: :cuckoo, share: 45)
-  pig.hear(:fridge)
-  expect pig.excitement() == 55 and not pig.is_squealing()
+  var pig = Pig(:biscuit, habit: :cuckoo, share: 30)
+  feed_after(edit pig, :kettle)
+  pig.hear(:kettle)
+  expect pig.excitement() == 40 and not pig.is_squealing()
   pig.hear(:cuckoo)
-  expect pig.excitement() == 100 and pig.is_squealing()
+  expect pig.excitement() == 70 and pig.is_squealing()
   pig.eat()
   expect pig.excitement() == 0 and not pig.is_squealing()
 }
