@@ -1,6 +1,5 @@
 import ./pig { Character, Pig }
 import ./schedule { Noise }
-import ./sound { Sound }
 import ./time { last_chance, midnight }
 
 const kettle_and_cuckoo: List<Noise> = [

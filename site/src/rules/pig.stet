@@ -52,6 +52,8 @@ pub fn Pig.echo(self, sound: Sound) -> Size { @echoes[Int(sound)] }
 
 pub fn Pig.is_hearing(self, sound: Sound) -> Bool { @echo(sound) > 0 }
 
+pub fn Pig.is_hearing_anything(self) -> Bool { Sound.all.any(sound => @is_hearing(sound)) }
+
 // The combined strength of the sounds that are in its ears.
 pub fn Pig.excitement(self) -> Int {
   Sound.all.sum(sound => if @is_hearing(sound) { @expectation(sound) } else { 0 })

@@ -1,0 +1,42 @@
+.controls {
+  display: grid;
+  grid-template-columns: 1fr minmax(0, 1.25fr) 1fr;
+  gap: 1.25rem;
+  align-items: center;
+}
+
+.hold {
+  display: grid;
+  gap: 0.1rem;
+  padding: 0.7rem 1rem;
+  border-radius: 1.1rem;
+  background: linear-gradient(90deg, var(--lettuce) var(--filled), #bfe6ec var(--filled));
+  box-shadow: 0 5px 0 #5f8794;
+  color: #14233a;
+  text-align: center;
+  cursor: pointer;
+  touch-action: none;
+  user-select: none;
+  -webkit-user-select: none;
+  -webkit-touch-callout: none;
+  transition: translate 0.06s, box-shadow 0.06s, opacity 0.2s;
+}
+
+.hold strong { font: 700 1.25rem/1.2 var(--font-heading) }
+.hold small { color: inherit }
+.hold.held { translate: 0 4px; box-shadow: 0 1px 0 #5f8794 }
+
+.gauge { display: grid; gap: 0.35rem }
+.gauge p { display: flex; justify-content: space-between; margin: 0; font-size: 0.9rem }
+.gauge p span { color: var(--dim) }
+
+.leaves { display: flex; height: 1.1rem; color: var(--lettuce) }
+.leaves span { display: flex; flex: 0 1 1.4rem; min-width: 0 }
+.leaves :global(svg) { flex: none; width: 1.1rem; height: 1.1rem }
+.leaves .gone { color: var(--line) }
+
+/* The notch marks the half that a star depends on. */
+.track { position: relative; height: 1.1rem; border-radius: 1rem; background: var(--well); overflow: hidden }
+.track::after { content: ""; position: absolute; inset: 0 50% 0 auto; border-right: 2px solid var(--line) }
+.fill { height: 100%; background: #f0cf77; transition: width 0.05s linear }
+.restless .fill { background: var(--alarm) }

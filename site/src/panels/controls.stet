@@ -1,0 +1,73 @@
+// The one button, and the two things that it spends: lettuce and the baby's sleep.
+import icons { Icon }
+import ../game
+import ../rules/night { Night, raid_ticks, toss_ticks }
+
+pub view Controls() {
+  <div class="controls">
+    <Lettuce left={game.night.leaves_left} bought={game.night.leaves_bought}/>
+    <HoldButton/>
+    <BabyMeter unrest={game.night.baby.unrest()}/>
+  </div>
+}
+
+view HoldButton() {
+  <button
+    id="hold"
+    class="hold plain"
+    class.held={game.night.held is not none}
+    aria-label="Hold to open the fridge"
+    style.--filled="{hold_percent(game.night)}%"
+    on.pointerdown={if event.button == 0 { game.grab(:pointer(event.id)) }}
+    on.pointermove={}
+    on.pointerup={game.let_go(:pointer(event.id))}
+    on.pointercancel={game.let_go(:pointer(event.id))}
+    on.contextmenu.prevent={}
+  >
+    <strong>"Open the fridge"</strong>
+    <small>{hold_caption(game.night)}</small>
+  </button>
+}
+
+// How far the hold has come toward a toss, or toward the end of the raid.
+fn hold_percent(night: Night) -> Int {
+  held = night.held else return 0
+  min(held * 100 / if night.stage == :evening { toss_ticks } else { raid_ticks }, 100)
+}
+
+fn hold_caption(night: Night) -> Str {
+  match night.stage {
+    :evening if night.leaves_left == 0 => "No lettuce left to toss"
+    :evening => "Tap to peek, hold to feed"
+    :lurking => "Hold for six silent seconds"
+    :raiding => "Don’t let go…"
+    :over(_) => "The night is over"
+  }
+}
+
+view Lettuce(left: Int, bought: Int) {
+  <div class="gauge lettuce">
+    <p><span>"Lettuce"</span><b>"{left} of {bought}"</b></p>
+    <div class="leaves" aria-hidden="true">
+      for i in 0..bought {
+        <span class.gone={i >= left}><Icon name={icons.leafy_green}/></span>
+      }
+    </div>
+  </div>
+}
+
+view BabyMeter(unrest: Int) {
+  <div class="gauge baby" class.restless={unrest >= 50}>
+    <p><span>"Baby"</span><b>{sleep_words(unrest)}</b></p>
+    <div class="track" role="meter" aria-label="How near the baby is to waking" aria-valuenow={unrest}>
+      <div class="fill" style.width="{unrest}%"></div>
+    </div>
+  </div>
+}
+
+table sleep_words(unrest: Int) -> Str {
+  0       => "Fast asleep"
+  1..=49  => "Stirring"
+  50..=99 => "Restless"
+  else    => "Awake!"
+}
