@@ -18,6 +18,13 @@
 
 html, body { background: var(--night); color: var(--ink) }
 
+.sound-fridge { --tone: #8fe0f5 }
+.sound-kettle { --tone: #ff9f5a }
+.sound-steps { --tone: #c9a2ff }
+.sound-door { --tone: #ff8fb1 }
+.sound-cuckoo { --tone: #ffd95e }
+.sound-pipes { --tone: #5fd6b0 }
+
 @media (prefers-reduced-motion: reduce) {
   *, ::before, ::after { animation: none !important; transition: none !important }
 }

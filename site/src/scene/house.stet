@@ -1,9 +1,10 @@
 // The whole house, cut open like a doll's house.
 import ../game
-import ../rules/pig { Pig }
 import ../rules/time { midnight }
-import ./creatures { Cot, GuineaPig, mood_of }
+import ./creatures { Cot }
 import ./fridge { Fridge, Player }
+import ./noises { NoiseMakers, Ripples }
+import ./residents { Resident }
 import ./rooms { Outside, Rooms }
 
 pub view House() {
@@ -19,20 +20,13 @@ pub view House() {
   >
     <Outside/>
     <Rooms/>
+    <NoiseMakers/>
     <rect class="darkness" x="22" y="106" width="1056" height="434"/>
     <Cot baby={game.night.baby}/>
     <Fridge is_open={@is_open} leaves={game.night.leaves_left} has_cake={not @is_won}/>
     <Player is_reaching={@is_open} is_caught={game.night.baby.is_awake()} has_cake={@is_won}/>
+    <Ripples/>
     for pig in game.night.pigs key pig.character.name { <Resident pig={pig}/> }
     <rect x="370" y="504" width="470" height="16" rx="5" fill="#4f8f8b"/>
   </svg>
-}
-
-view Resident(pig: Pig) {
-  live place = pig.character.place()
-
-  <g transform="translate({@place.x} {@place.y})">
-    <GuineaPig character={pig.character} mood={mood_of(pig, false)}/>
-    if pig.is_squealing() { <text class="wheek" x="-8" y="-62">"WHEEK!"</text> }
-  </g>
 }
