@@ -1,2 +1,14 @@
-main { display: grid; gap: 0.6rem; max-width: 60rem; margin: auto; padding: 0.75rem 1.25rem; background: none }
+/* The house is as wide as it can be while the button still fits in the window. */
+main {
+  display: grid;
+  grid-template-columns: minmax(0, clamp(38rem, (100dvh - 17rem) * 1.96, 72rem)) 19rem;
+  gap: 0.5rem 1.25rem;
+  justify-content: center;
+  padding: 0.75rem 1.25rem;
+  background: none;
+  color: var(--ink);
+}
+
+header { grid-column: 1 / -1 }
 h1 { margin: 0; font: italic 700 1.6rem var(--font-heading) }
+.play, aside { display: grid; gap: 0.7rem; align-content: start; min-width: 0 }

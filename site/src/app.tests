@@ -35,3 +35,31 @@ test "the kettle ripples as far as it's heard, and a feed after it teaches Biscu
   wait(3s)
   expect tab.count(css(".ripple")) == 0 and tab.count(css(".lesson")) == 0
 }
+
+test "the card shows each expectation, and adds up those that are in the ears" {
+  tab = open_tab("/")
+  figures = css("#mind-biscuit b")
+  expect tab.texts(figures) == ["100", "0", "0"]
+  wait(5s)
+  tab.key_down("space")
+  wait(1s)
+  tab.key_up("space")
+  expect tab.texts(figures) == ["100", "40", "0"]
+  tab.press("space")
+  expect tab.texts(figures) == ["100", "40", "100"]
+  wait(10s)
+  expect tab.texts(figures) == ["60", "40", "0"]
+  wait(1s)
+  tab.press("space")
+  expect tab.texts(figures) == ["60", "40", "100"]
+  expect tab.attribute(css(".column.sound-fridge .bar"), "style") == "height: 60%;"
+}
+
+test "the timeline puts each noise at its minute, and the hand keeps up with the clock" {
+  tab = open_tab("/")
+  expect tab.attribute(css("[aria-label^='Kettle at 42 past']"), "style")
+    == "left: 70%; width: 12.5%;"
+  wait(30_030ms)
+  expect tab.texts(css(".clock")) == ["10:15 pm"]
+  expect tab.attribute(css(".hand"), "style") == "left: 25%;"
+}

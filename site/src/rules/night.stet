@@ -46,7 +46,10 @@ pub fn Night.new(setup: Setup) -> Night {
 
 pub fn Night.is_over(self) -> Bool { @stage is :over(_) }
 
-pub fn Night.squealers(self) -> Size { @pigs.count(pig => pig.is_squealing()) }
+// The fridge, and each sound that's on tonight's schedule.
+pub fn Night.sounds(self) -> List<Sound> {
+  Sound.all.filter(sound => sound == :fridge or @schedule.any(noise => noise.sound == sound))
+}
 
 // After midnight, this begins the raid.
 pub fn Night.open_fridge(edit self) {

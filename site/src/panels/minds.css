@@ -1,0 +1,66 @@
+.minds { display: grid; gap: 0.5rem; grid-template-columns: repeat(auto-fit, minmax(15rem, 1fr)) }
+
+.mind {
+  display: grid;
+  gap: 0.4rem;
+  padding: 0.5rem 0.7rem 0.4rem;
+  border: 2px solid transparent;
+  border-radius: 1rem;
+  background: var(--panel);
+  transition: border-color 0.15s;
+}
+
+.mind.squealing { border-color: var(--alarm) }
+
+.who { display: flex; gap: 0.5rem; align-items: center }
+.who > svg { flex: none; width: 3.1rem }
+h2 { margin: 0; font: 700 1.1rem/1.15 var(--font-heading) }
+p { margin: 0 }
+hgroup p { color: var(--dim); font-size: 0.75rem; line-height: 1.2 }
+
+.verdict {
+  margin-left: auto;
+  padding: 0.1rem 0.55rem;
+  border-radius: 1rem;
+  background: #4d2744;
+  color: #ffb3bd;
+  font-size: 0.75rem;
+  font-weight: 700;
+  white-space: nowrap;
+}
+
+.verdict.fooled { background: var(--lettuce); color: var(--night) }
+
+.chart { display: flex; gap: 0.3rem }
+.column { flex: 1; min-width: 0 }
+.combined { margin-left: 0.35rem }
+
+.well {
+  position: relative;
+  display: flex;
+  flex-direction: column-reverse;
+  height: var(--well-height, 5.5rem);
+  border-radius: 0.3rem;
+  background: var(--well);
+  overflow: hidden;
+}
+
+.well::after { content: ""; position: absolute; inset: auto 0 var(--threshold); border-top: 2px dashed #fff }
+.bar { flex: none; background: var(--tone); opacity: 0.72; transition: height 0.35s }
+.ringing .bar, .combined .bar { opacity: 1 }
+.ringing .well { box-shadow: 0 0 0 2px var(--tone) }
+.column:has(.deaf) { opacity: 0.45 }
+.column:has(.deaf) .well { background: repeating-linear-gradient(135deg, var(--well) 0 4px, transparent 4px 8px) }
+
+.column p {
+  display: grid;
+  grid-template-rows: 1.15rem 1.05rem;
+  place-items: center;
+  margin-top: 0.2rem;
+  color: var(--tone, var(--ink));
+  font-size: 0.78rem;
+  line-height: 1;
+  font-variant-numeric: tabular-nums;
+}
+
+.column p :global(svg) { width: 1rem; height: 1rem }

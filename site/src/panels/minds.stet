@@ -1,0 +1,71 @@
+// A card for each guinea pig, with what it expects of every sound tonight.
+import icons { Icon }
+import ../game
+import ../rules/pig { Pig }
+import ../rules/sound { Sound }
+import ../scene/creatures { GuineaPig, mood_of }
+import ../sound_icon { SoundIcon }
+
+pub view Minds() {
+  <div class="minds">
+    for pig in game.night.pigs key pig.character.name {
+      <Mind pig={pig} sounds={game.night.sounds()}/>
+    }
+  </div>
+}
+
+view Mind(pig: Pig, sounds: List<Sound>) {
+  live threshold = pig.character.threshold
+  live is_fooled = pig.expectation(:fridge) <= @threshold
+
+  <section class="mind" class.squealing={pig.is_squealing()} id="mind-{pig.character.name}" aria-label={pig.character.label}>
+    <div class="who">
+      <svg viewBox="-68 -52 124 90" aria-hidden="true">
+        <GuineaPig character={pig.character} mood={mood_of(pig, false)}/>
+      </svg>
+      <hgroup>
+        <h2>{pig.character.label}</h2>
+        <p>"Squeals over {@threshold}"</p>
+      </hgroup>
+      <span class="verdict" class.fooled={@is_fooled}>
+        if @is_fooled { "Fooled" } else { "Onto you" }
+      </span>
+    </div>
+    <div class="chart" style.--threshold="{@threshold}%">
+      for sound in sounds key sound.name { <Belief pig={pig} sound={sound}/> }
+      <Combined pig={pig}/>
+    </div>
+  </section>
+}
+
+view Belief(pig: Pig, sound: Sound) {
+  <div class="column sound-{sound.name}" class.ringing={pig.is_hearing(sound)}>
+    <div class="well">
+      if pig.character.can_hear(sound) {
+        <div class="bar" style.height="{pig.expectation(sound)}%"></div>
+      }
+    </div>
+    <p data-tip={sound.label}>
+      <SoundIcon sound={sound} role="img" aria-label={sound.label}/>
+      if pig.character.can_hear(sound) {
+        <b>{pig.expectation(sound)}</b>
+      } else {
+        <Icon class="deaf" name={icons.ear_off} role="img" aria-label="out of earshot" data-tip="Out of earshot"/>
+      }
+    </p>
+  </div>
+}
+
+// The sounds that are in its ears, stacked up against its threshold.
+view Combined(pig: Pig) {
+  <div class="column combined">
+    <div class="well">
+      for sound in Sound.all key sound.name {
+        if pig.is_hearing(sound) {
+          <div class="bar sound-{sound.name}" style.height="{pig.expectation(sound)}%"></div>
+        }
+      }
+    </div>
+    <p><span>"Now"</span><b>{pig.excitement()}</b></p>
+  </div>
+}

@@ -1,0 +1,35 @@
+.timeline { display: flex; gap: 0.75rem; align-items: center }
+
+.clock {
+  flex: none;
+  width: 5.4rem;
+  margin: 0;
+  font: 700 1.2rem var(--font-heading);
+  font-variant-numeric: tabular-nums lining-nums;
+  white-space: nowrap;
+}
+
+.strip { position: relative; flex: 1; height: 2.6rem; border-radius: 0.6rem; background: var(--panel); overflow: hidden }
+ol { margin: 0; padding: 0; list-style: none }
+
+.marker {
+  position: absolute;
+  inset-block: 0.35rem;
+  display: flex;
+  gap: 0.15rem;
+  align-items: center;
+  margin: 0;
+  padding-left: 0.25rem;
+  border-radius: 0.35rem;
+  background: linear-gradient(90deg, var(--tone) 35%, color-mix(in srgb, var(--tone) 30%, transparent));
+  color: var(--night);
+  transition: opacity 0.6s;
+}
+
+.marker :global(svg) { flex: none; width: 1.2rem; height: 1.2rem }
+.marker .moon { width: 0.8rem; height: 0.8rem; fill: currentColor }
+.marker.abed { opacity: 0.1 }
+
+.hand, .raid-span { position: absolute; inset-block: 0; pointer-events: none }
+.hand { width: 3px; margin-left: -1px; background: #fff; box-shadow: 0 0 8px #fff }
+.raid-span { border: 2px dashed #8fe0f5; border-radius: 0.3rem; background: #8fe0f530 }

@@ -1,0 +1,53 @@
+// The hour's noises laid along a strip, with a hand that sweeps across it.
+import icons { Icon }
+import ../game
+import ../rules/night { Night, raid_ticks }
+import ../rules/schedule { Noise }
+import ../rules/time { clock_face, ticks_per_hour }
+import ../sound_icon { SoundIcon }
+
+pub view Timeline() {
+  <div class="timeline">
+    <p class="clock">{clock_face(game.night.tick)}</p>
+    <div class="strip">
+      <ol aria-label="Every hour’s noises">
+        for noise in game.night.schedule key "{noise.sound.name}{noise.minute}" {
+          <Marker noise={noise} is_due={noise.is_in_hour_of(game.night.tick)}/>
+        }
+      </ol>
+      if raid_start(game.night) is some(start) { <RaidSpan start={start % ticks_per_hour}/> }
+      <div class="hand" style.left="{share_of_hour(game.night.tick % ticks_per_hour)}%"></div>
+    </div>
+  </div>
+}
+
+// A marker is as long as its sound stays in the ears.
+view Marker(noise: Noise, is_due: Bool) {
+  live note = if noise.sound.goes_on_at_midnight() { "all night" } else { "until midnight" }
+  live description = "{noise.sound.label} at {noise.minute} past, {@note}"
+
+  <li
+    class="marker sound-{noise.sound.name}"
+    class.abed={not is_due}
+    style.left="{share_of_hour(noise.tick_in_hour())}%"
+    style.width="{share_of_hour(noise.sound.linger)}%"
+    aria-label={@description}
+    data-tip={@description}
+  >
+    <SoundIcon sound={noise.sound}/>
+    if noise.sound.goes_on_at_midnight() { <Icon class="moon" name={icons.moon}/> }
+  </li>
+}
+
+// The stretch that the raid covers, or would if it began now. It wraps round at the hour.
+view RaidSpan(start: Int) {
+  for offset in [0, ticks_per_hour] {
+    <div class="raid-span" style.left="{share_of_hour(start - offset)}%" style.width="{share_of_hour(raid_ticks)}%"></div>
+  }
+}
+
+fn raid_start(night: Night) -> Int? {
+  if night.stage is :lurking | :raiding { night.tick - (night.held else 0) } else { none }
+}
+
+fn share_of_hour(ticks: Int) -> F64 { F64(ticks) * 100.0 / F64(ticks_per_hour) }
