@@ -12,3 +12,5 @@ main {
 header { grid-column: 1 / -1 }
 h1 { margin: 0; font: italic 700 1.6rem var(--font-heading) }
 .play, aside { display: grid; gap: 0.7rem; align-content: start; min-width: 0 }
+.stage, .cards { grid-area: 1 / 1 }
+.cards { display: grid; place-items: start end; padding: 0.6rem 0.4rem 0 0; pointer-events: none }

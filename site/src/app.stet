@@ -1,28 +1,32 @@
 // Quietly to the Fridge: teach the guinea pigs the wrong sound, and then raid the fridge.
 import widgets/tooltips
 import ./game
+import ./panels/cards { Cards }
 import ./panels/controls { Controls }
 import ./panels/minds { Minds }
 import ./panels/timeline { Timeline }
 import ./scene/house { House }
 
 view Page() {
-  <main
-    class="dark"
-    on.keydown={
-      if event.key != " " { return }
-      event.prevent_default()
-      if not event.repeat { game.grab(:key(event.key)) }
-    }
-    on.keyup={game.let_go(:key(event.key))}
-  >
+  <main class="dark" on.keydown={press_key(event)} on.keyup={game.let_go(:key(event.key))}>
     <header><h1>"Quietly to the Fridge"</h1></header>
     <div class="play">
       <div class="stage"><House/></div>
       <Timeline/>
+      <div class="cards"><Cards/></div>
       <Controls/>
     </div>
     <aside><Minds/></aside>
     <tooltips.Tooltips/>
   </main>
+}
+
+// While the clock runs, Space works the fridge wherever the focus is.
+fn press_key(event: KeyEvent) {
+  if event.key == "Escape" { game.pause() }
+  if event.key != " " { return }
+
+  // A key that's still down when a card appears mustn't press the card's button.
+  if game.can_grab or event.repeat { event.prevent_default() }
+  if not event.repeat { game.grab(:key(event.key)) }
 }

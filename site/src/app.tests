@@ -1,9 +1,10 @@
-import test_tabs { css, open_tab, wait }
+import test_tabs { css, wait }
+import ./helpers { begin }
 
 with test_tabs
 
 test "a tap opens the fridge and sets Biscuit off, but tosses nothing" {
-  tab = open_tab("/")
+  tab = begin()
   tab.key_down("space")
   expect tab.count(css(".fridge.open")) == 1 and tab.texts(css(".wheek")) == ["WHEEK!"]
   wait(600ms)
@@ -14,7 +15,7 @@ test "a tap opens the fridge and sets Biscuit off, but tosses nothing" {
 }
 
 test "a long hold tosses a leaf, which stops the squeal" {
-  tab = open_tab("/")
+  tab = begin()
   tab.hover("Hold to open the fridge")
   tab.pointer_down()
   wait(1s)
@@ -23,7 +24,7 @@ test "a long hold tosses a leaf, which stops the squeal" {
 }
 
 test "the kettle ripples as far as it's heard, and a feed after it teaches Biscuit" {
-  tab = open_tab("/")
+  tab = begin()
   wait(4700ms)
   expect tab.count(css(".ripple")) == 0 and tab.count(css(".in-ear")) == 0
   wait(1s)
@@ -37,7 +38,7 @@ test "the kettle ripples as far as it's heard, and a feed after it teaches Biscu
 }
 
 test "the card shows each expectation, and adds up those that are in the ears" {
-  tab = open_tab("/")
+  tab = begin()
   figures = css("#mind-biscuit b")
   expect tab.texts(figures) == ["100", "0", "0"]
   wait(5s)
@@ -56,7 +57,7 @@ test "the card shows each expectation, and adds up those that are in the ears" {
 }
 
 test "the timeline puts each noise at its minute, and the hand keeps up with the clock" {
-  tab = open_tab("/")
+  tab = begin()
   expect tab.attribute(css("[aria-label^='Kettle at 42 past']"), "style")
     == "left: 70%; width: 12.5%;"
   wait(30_030ms)

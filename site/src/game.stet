@@ -6,26 +6,67 @@ import ./rules/time { ticks_per_second }
 
 // A hidden or busy tab misses frames, and shouldn't lose the night for it.
 const longest_frame_ms = 250.0
+const settling_ticks = 36.0
 
 pub type Grip = key(Text) | pointer(Int)
 
+// Why the clock is stopped in a night that isn't over.
+pub type Halt = briefing | paused | midnight
+
+pub var halt: Halt? = :briefing
 pub var level = Level.kettle
 pub var night = Night(Level.kettle.setup())
 pub var diary: List<Entry> = []
 
-// How much of the next tick has gone by, from 0 to 1.
+// How much of the next tick has gone by. Once the night is over, this runs on past 1, so that the
+// last ripples can spread.
 var part_tick = 0.0
 
 // The fridge stays open until every key and finger has let go.
 var grips: List<Grip> = []
 
-pub live is_running = not @night.is_over()
+pub live is_running = @halt is none and not @night.is_over()
+
+// A raid that was interrupted goes on when the button is held again.
+pub live is_raid_paused = @halt == :paused and @night.stage == :raiding
+pub live can_grab = @is_running or @is_raid_paused
+
+// The ending is left on show for a moment before anything covers it.
+pub live is_settled = @night.is_over() and @part_tick >= settling_ticks
 
 // The time in ticks, for drawings that move smoothly between them.
 pub live now = F64(@night.tick) + @part_tick
 
+pub fn choose(chosen: Level) {
+  @level = chosen
+  @night = Night(chosen.setup())
+  @diary = []
+  @part_tick = 0.0
+  stop_clock(:briefing)
+}
+
+pub fn carry_on() { @halt = none }
+
+pub fn pause() {
+  if not @is_running { return }
+  if @night.stage != :raiding { @night.shut_fridge() }
+  stop_clock(:paused)
+}
+
+pub fn skip_to_midnight() {
+  if not @is_running or @night.stage != :evening { return }
+  @night.skip_to_midnight()
+  stop_clock(:midnight)
+}
+
+fn stop_clock(reason: Halt) {
+  @halt = reason
+  @grips = []
+}
+
 pub fn grab(grip: Grip) {
-  if not @is_running or @grips.has(grip) { return }
+  if not @can_grab or @grips.has(grip) { return }
+  @halt = none
   @grips.push(grip)
   if @night.held is not none { return }
   @night.open_fridge()
@@ -38,15 +79,28 @@ pub fn let_go(grip: Grip) {
   if @grips.is_empty() { @night.shut_fridge() }
 }
 
+// The browser took the pointer away, which isn't the player letting go of a raid.
+pub fn lose_grip(grip: Grip) {
+  if @night.stage == :raiding and @grips == [grip] { pause() } else { let_go(grip) }
+}
+
+// A key that's let go in another window is never reported.
+task pause_when_away {
+  loop {
+    await Window.wait_for(["blur", "visibilitychange"])
+    pause()
+  }
+}
+
 task keep_time {
-  run while @is_running
+  run while @halt is none and not @is_settled
 
   var last_frame = await Window.next_frame()
   loop {
     frame = await Window.next_frame()
     @part_tick += min(frame - last_frame, longest_frame_ms) * F64(ticks_per_second) / 1000.0
     last_frame = frame
-    while @part_tick >= 1.0 {
+    while @part_tick >= 1.0 and @is_running {
       @part_tick -= 1.0
       tick()
     }
@@ -57,6 +111,7 @@ fn tick() {
   before = copy @night
   @night.advance()
   record(events_between(before, @night))
+  if before.stage == :evening and @night.stage == :lurking { stop_clock(:midnight) }
 }
 
 fn record(events: [Event]) {

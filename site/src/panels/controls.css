@@ -40,3 +40,5 @@
 .track::after { content: ""; position: absolute; inset: 0 50% 0 auto; border-right: 2px solid var(--line) }
 .fill { height: 100%; background: #f0cf77; transition: width 0.05s linear }
 .restless .fill { background: var(--alarm) }
+
+.hold[aria-disabled="true"] { opacity: 0.4; cursor: default }

@@ -17,11 +17,14 @@ view HoldButton() {
     class="hold plain"
     class.held={game.night.held is not none}
     aria-label="Hold to open the fridge"
+    aria-disabled={not game.can_grab}
+    autofocus={game.can_grab}
     style.--filled="{hold_percent(game.night)}%"
     on.pointerdown={if event.button == 0 { game.grab(:pointer(event.id)) }}
     on.pointermove={}
     on.pointerup={game.let_go(:pointer(event.id))}
-    on.pointercancel={game.let_go(:pointer(event.id))}
+    on.pointercancel={game.lose_grip(:pointer(event.id))}
+    on.keydown.enter={if not event.repeat { game.grab(:key(event.key)) }}
     on.contextmenu.prevent={}
   >
     <strong>"Open the fridge"</strong>

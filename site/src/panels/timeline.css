@@ -1,4 +1,4 @@
-.timeline { display: flex; gap: 0.75rem; align-items: center }
+.timeline { display: flex; gap: 0.4rem; align-items: center }
 
 .clock {
   flex: none;

@@ -18,7 +18,23 @@ pub view Timeline() {
       if raid_start(game.night) is some(start) { <RaidSpan start={start % ticks_per_hour}/> }
       <div class="hand" style.left="{share_of_hour(game.night.tick % ticks_per_hour)}%"></div>
     </div>
+    <ClockButtons/>
   </div>
+}
+
+view ClockButtons() {
+  <button class="icon ghost" aria-label="Pause" data-tip="Pause" data-tip-keys="Esc" disabled={not game.is_running} on.click={game.pause()}>
+    <Icon name={icons.pause}/>
+  </button>
+  <button
+    class="icon ghost"
+    aria-label="Skip to midnight"
+    data-tip="Skip to midnight"
+    disabled={not game.is_running or game.night.stage != :evening}
+    on.click={game.skip_to_midnight()}
+  >
+    <Icon name={icons.fast_forward}/>
+  </button>
 }
 
 // A marker is as long as its sound stays in the ears.

@@ -1,0 +1,140 @@
+import test_tabs { css, open_tab, wait }
+import ./helpers { begin, card_title, clock, hold, hold_button, ready_to_raid }
+
+with test_tabs
+
+test "nothing happens until the evening is begun, which Space can do" {
+  tab = open_tab("/")
+  tab.hover(hold_button)
+  tab.pointer_down()
+  wait(2s)
+  tab.pointer_up()
+  expect clock(tab) == "9:00 pm" and tab.texts(css(".lettuce b")) == ["6 of 6"]
+  tab.focus("Begin the evening")
+  tab.press("space")
+  expect tab.is_focused(hold_button) and tab.count(css(".ripple")) == 0
+  wait(2100ms)
+  expect clock(tab) == "9:05 pm"
+}
+
+test "a fooled pig and a six-second hold win the night, and lead to the next" {
+  tab = ready_to_raid()
+  expect tab.texts(css(".verdict")) == ["Fooled"]
+  hold(tab, 6200ms)
+  expect tab.count(css(".prize")) == 1
+  wait(2s)
+  expect card_title(tab) == "Cake, in perfect silence" and tab.count(css(".stars .earned")) == 3
+  tab.click("Next night")
+  expect card_title(tab) == "Night 2: The Cuckoo" and clock(tab) == "9:00 pm"
+  expect tab.texts(css(".mind h2")) == ["Biscuit", "Mabel"]
+  expect tab.texts(css("#mind-biscuit b")) == ["100", "0", "0", "0"]
+}
+
+test "a squeal in the raid names the pig and the sound, and the night can be tried afresh" {
+  tab = begin()
+  hold(tab, 1s)
+  tab.click("Skip to midnight")
+  tab.click("Creep downstairs")
+  hold(tab, 2s)
+  expect tab.texts(css(".note p")) == ["Biscuit heard the fridge (100), and squeals over 40."]
+  expect tab.texts(css(".baby b")) == ["Awake!"]
+  tab.click("Try again")
+  expect tab.texts(css(".gauge b")) == ["6 of 6", "Fast asleep"]
+}
+
+test "letting go early loses the raid, and so does never starting it" {
+  tab = ready_to_raid()
+  if each(true, false) {
+    hold(tab, 5s)
+    wait(2s)
+    expect card_title(tab) == "You lost your nerve"
+  } else {
+    wait(27s)
+    expect card_title(tab) == "You dozed off" and clock(tab) == "1:00 am"
+  }
+}
+
+test "rattling the door wakes the baby" {
+  tab = begin()
+  for _ in 0..10 {
+    tab.press("space")
+    wait(1s)
+  }
+
+  expect card_title(tab) == "The baby’s awake" and clock(tab) == "9:18 pm"
+}
+
+test "tossing stops when the lettuce runs out" {
+  tab = begin()
+  tab.set_frame_rate(10)
+  for _ in 0..7 {
+    hold(tab, 1s)
+    wait(1s)
+  }
+
+  expect tab.texts(css(".lettuce b")) == ["0 of 6"] and tab.count(css(".stock")) == 0
+  expect tab.texts(css("#hold small")) == ["No lettuce left to toss"]
+}
+
+test "midnight stops the clock, and neither a hold nor a tap that runs into it starts the raid" {
+  set_time_limit(120s)
+  tab = begin()
+  tab.set_frame_rate(4)
+  wait(71_800ms)
+  hold(tab, 3s)
+  tab.press("space")
+  expect card_title(tab) == "Midnight" and clock(tab) == "12:00 am"
+  tab.press("enter")
+  wait(1s)
+  expect card_title(tab) == "" and tab.texts(css("#hold small")) == ["Hold for six silent seconds"]
+  expect tab.count(css(".marker.abed")) == 2
+}
+
+test "the dashed box follows the hand until the raid begins, and then stays put" {
+  set_time_limit(120s)
+  tab = ready_to_raid()
+  wait(6s)
+  box = css(".raid-span:first-of-type")
+  tab.key_down("space")
+  (strip, before) = (tab.bounding_box(css(".strip")), tab.bounding_box(box))
+  expect (before.x - tab.bounding_box(css(".hand")).x).abs() < 2.0
+  expect (before.width - strip.width / 4.0).abs() < 1.0
+  wait(2s)
+  expect tab.bounding_box(box).x == before.x
+}
+
+test "pausing in the middle of a hold shuts the fridge and stops the clock" {
+  tab = begin()
+  tab.key_down("space")
+  wait(500ms)
+  tab.press("escape")
+  wait(5s)
+  expect card_title(tab) == "Paused" and clock(tab) == "9:01 pm"
+  tab.click("Carry on")
+  wait(1s)
+  expect tab.count(css(".fridge.open")) == 0 and tab.texts(css(".lettuce b")) == ["6 of 6"]
+}
+
+test "a raid that's interrupted by leaving the tab goes on from where it was" {
+  tab = ready_to_raid()
+  tab.key_down("space")
+  wait(4s)
+  tab.hide()
+  wait(10s)
+  tab.show()
+  tab.key_up("space")
+  expect card_title(tab) == "Paused"
+  hold(tab, 2400ms)
+  wait(2s)
+  expect card_title(tab) == "Cake, in perfect silence"
+}
+
+test "the fridge stays open until both the key and the pointer have let go" {
+  tab = begin()
+  tab.hover(hold_button)
+  tab.pointer_down()
+  hold(tab, 300ms)
+  expect tab.count(css(".fridge.open")) == 1
+  tab.pointer_up()
+  expect tab.count(css(".fridge.open")) == 0
+}

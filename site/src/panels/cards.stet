@@ -1,0 +1,92 @@
+// The cards that come up while the clock is stopped.
+import icons { Icon }
+import ../game
+import ../rules/levels { Star, stars }
+import ../rules/night { Ending }
+import ../rules/story
+
+pub view Cards() {
+  if game.night.stage is :over(ending) {
+    if game.is_settled { <EndingCard ending={ending}/> }
+  } else if game.halt is some(halt) {
+    match halt {
+      :briefing => <BriefingCard key={game.level.name}/>
+      :paused => <PauseCard/>
+      :midnight => <MidnightCard/>
+    }
+  }
+}
+
+view Card(title: Str, children: view()) {
+  <section class="note" role="dialog" aria-label={title}>
+    <h2>{title}</h2>
+    children()
+  </section>
+}
+
+view BriefingCard() {
+  <Card title="Night {game.level.number()}: {game.level.title}">
+    <p>{game.level.briefing()}</p>
+    <footer>
+      <button class="go" autofocus on.click={game.carry_on()}>"Begin the evening"</button>
+    </footer>
+  </Card>
+}
+
+view PauseCard() {
+  <Card title="Paused">
+    if game.is_raid_paused {
+      <p>"You’re frozen with one arm in the fridge. Hold the button again to carry on."</p>
+    } else {
+      <p>"The whole house holds its breath."</p>
+      <footer>
+        <button class="go" autofocus on.click={game.carry_on()}>"Carry on"</button>
+        <button on.click={game.choose(game.level)}>"Start over"</button>
+      </footer>
+    }
+  </Card>
+}
+
+view MidnightCard() {
+  <Card title="Midnight">
+    <p>
+      "You get one raid, any time before one o’clock. Hold the fridge open for six seconds, with no lettuce and not a single squeal. The dashed box on the timeline shows what your raid would run into."
+    </p>
+    <footer>
+      // This card interrupts someone who may be tapping Space, so that key doesn't dismiss it.
+      <button class="go" autofocus aria-label="Creep downstairs" on.keydown.space.prevent={} on.keyup.space.prevent={} on.click={game.carry_on()}>
+        "Creep downstairs" <kbd class="wide-only">"Enter"</kbd>
+      </button>
+    </footer>
+  </Card>
+}
+
+view EndingCard(ending: Ending) {
+  live next = if ending == :snack { game.level.next() } else { none }
+
+  <Card title={story.headline(ending)}>
+    <p>{story.account(game.night, ending)}</p>
+    if ending == :snack { <Stars earned={stars(game.night)}/> }
+    <footer>
+      if @next is some(level) {
+        <button class="go" autofocus on.click={game.choose(level)}>"Next night"</button>
+        <button on.click={game.choose(game.level)}>"Play it again"</button>
+      } else {
+        <button class="go" autofocus on.click={game.choose(game.level)}>
+          if ending == :snack { "Play it again" } else { "Try again" }
+        </button>
+      }
+    </footer>
+  </Card>
+}
+
+view Stars(earned: List<Star>) {
+  <ul class="stars">
+    for star in Star.all key star.name {
+      <li class.earned={earned.has(star)}>
+        <Icon name={icons.star} role="img" aria-label={if earned.has(star) { "Earned:" } else { "Missed:" }}/>
+        {star.label}
+      </li>
+    }
+  </ul>
+}

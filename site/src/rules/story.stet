@@ -1,0 +1,30 @@
+// How a night ended, in words.
+import ./night { Ending, Night }
+import ./pig { Pig }
+import ./sound { Sound }
+import ./time { clock_face }
+
+pub table headline(ending: Ending) -> Str {
+  :snack     => "Cake, in perfect silence"
+  :baby_woke => "The baby’s awake"
+  :squealed  => "Wheeked!"
+  :let_go    => "You lost your nerve"
+  :dozed_off => "You dozed off"
+}
+
+pub fn account(night: Night, ending: Ending) -> Text {
+  match ending {
+    :snack => "Not a squeak. You have misled a guinea pig, and you would do it again."
+    :baby_woke => "By {clock_face(night.tick)} there had been too much squealing. Leave some quiet between visits, so that the baby can settle."
+    :squealed => night.pigs.filter(pig => pig.is_squealing()).map(pig => testimony(pig)).join(" ")
+    :let_go => "The cake is right at the back. Keep holding until the button has filled."
+    :dozed_off => "One o’clock came, and you never opened the fridge."
+  }
+}
+
+fn testimony(pig: Pig) -> Text {
+  causes = Sound.all
+    .filter(sound => pig.is_hearing(sound) and pig.expectation(sound) > 0)
+    .map(sound => "the {sound.label.lower_ascii()} ({pig.expectation(sound)})")
+  "{pig.character.label} heard {causes.join(" plus ")}, and squeals over {pig.character.threshold}."
+}
