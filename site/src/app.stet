@@ -1,6 +1,7 @@
 // Quietly to the Fridge: teach the guinea pigs the wrong sound, and then raid the fridge.
 import widgets/tooltips
 import ./game
+import ./panels/advice { Coach, FieldNotes }
 import ./panels/cards { Cards }
 import ./panels/controls { Controls }
 import ./panels/minds { Minds }
@@ -15,8 +16,9 @@ view Page() {
       <Timeline/>
       <div class="cards"><Cards/></div>
       <Controls/>
+      <Coach/>
     </div>
-    <aside><Minds/></aside>
+    <aside><Minds/><FieldNotes/></aside>
     <tooltips.Tooltips/>
   </main>
 }

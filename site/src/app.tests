@@ -64,3 +64,17 @@ test "the timeline puts each noise at its minute, and the hand keeps up with the
   expect tab.texts(css(".clock")) == ["10:15 pm"]
   expect tab.attribute(css(".hand"), "style") == "left: 25%;"
 }
+
+test "the coach talks through the first lesson" {
+  tab = begin()
+  coach = css(".coach")
+  expect tab.has_text(coach, "Wait for the kettle")
+  wait(5s)
+  expect tab.has_text(coach, "Hold the button until")
+  helpers.hold(tab, 1s)
+  expect tab.has_text(coach, "Now tap")
+  tab.press("space")
+  expect tab.has_text(coach, "sink in")
+  wait(2s)
+  expect tab.has_text(coach, "Wait for the kettle")
+}

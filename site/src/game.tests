@@ -36,8 +36,8 @@ test "a squeal in the raid names the pig and the sound, and the night can be tri
   tab.click("Skip to midnight")
   tab.click("Creep downstairs")
   hold(tab, 2s)
-  expect tab.texts(css(".note p")) == ["Biscuit heard the fridge (100), and squeals over 40."]
-  expect tab.texts(css(".baby b")) == ["Awake!"]
+  expect tab.texts(css(".note h2 + p")) == ["Biscuit heard the fridge (100), and squeals over 40."]
+  expect tab.texts(css(".baby b")) == ["Awake!"] and tab.has_text(css(".tip"), "after the kettle")
   tab.click("Try again")
   expect tab.texts(css(".gauge b")) == ["6 of 6", "Fast asleep"]
 }

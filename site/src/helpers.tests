@@ -29,6 +29,7 @@ pub fn play_until_midnight(tab: BrowserTab, moves: [Move]) {
       :peek(minute) => (minute, 100ms)
       :raid(_) => break
     }
+
     wait(400ms * minute + 100ms - elapsed)
     hold(tab, length)
     elapsed = 400ms * minute + 100ms + length

@@ -2,9 +2,7 @@
 import icons { Icon }
 import ./rules/sound { Sound }
 
-pub view SoundIcon(sound: Sound, ...svg) {
-  <Icon name={drawing(sound)} .../>
-}
+pub view SoundIcon(sound: Sound, ...svg) {<Icon name={drawing(sound)} .../>}
 
 fn drawing(sound: Sound) -> icons.Drawing {
   match sound {

@@ -1,7 +1,7 @@
 // The cards that come up while the clock is stopped.
 import icons { Icon }
 import ../game
-import ../rules/levels { Star, stars }
+import ../rules/levels { Star, stars, tip }
 import ../rules/night { Ending }
 import ../rules/story
 
@@ -54,7 +54,14 @@ view MidnightCard() {
     </p>
     <footer>
       // This card interrupts someone who may be tapping Space, so that key doesn't dismiss it.
-      <button class="go" autofocus aria-label="Creep downstairs" on.keydown.space.prevent={} on.keyup.space.prevent={} on.click={game.carry_on()}>
+      <button
+        class="go"
+        autofocus
+        aria-label="Creep downstairs"
+        on.keydown.space.prevent={}
+        on.keyup.space.prevent={}
+        on.click={game.carry_on()}
+      >
         "Creep downstairs" <kbd class="wide-only">"Enter"</kbd>
       </button>
     </footer>
@@ -67,6 +74,7 @@ view EndingCard(ending: Ending) {
   <Card title={story.headline(ending)}>
     <p>{story.account(game.night, ending)}</p>
     if ending == :snack { <Stars earned={stars(game.night)}/> }
+    if ending is :squealed | :baby_woke { <p class="tip"><b>"Tip: "</b> {tip(game.level)}</p> }
     <footer>
       if @next is some(level) {
         <button class="go" autofocus on.click={game.choose(level)}>"Next night"</button>
@@ -84,7 +92,11 @@ view Stars(earned: List<Star>) {
   <ul class="stars">
     for star in Star.all key star.name {
       <li class.earned={earned.has(star)}>
-        <Icon name={icons.star} role="img" aria-label={if earned.has(star) { "Earned:" } else { "Missed:" }}/>
+        <Icon
+          name={icons.star}
+          role="img"
+          aria-label={if earned.has(star) { "Earned:" } else { "Missed:" }}
+        />
         {star.label}
       </li>
     }

@@ -62,7 +62,12 @@ view Lettuce(left: Int, bought: Int) {
 view BabyMeter(unrest: Int) {
   <div class="gauge baby" class.restless={unrest >= 50}>
     <p><span>"Baby"</span><b>{sleep_words(unrest)}</b></p>
-    <div class="track" role="meter" aria-label="How near the baby is to waking" aria-valuenow={unrest}>
+    <div
+      class="track"
+      role="meter"
+      aria-label="How near the baby is to waking"
+      aria-valuenow={unrest}
+    >
       <div class="fill" style.width="{unrest}%"></div>
     </div>
   </div>

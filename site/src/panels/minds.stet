@@ -16,9 +16,13 @@ pub view Minds() {
 
 view Mind(pig: Pig, sounds: List<Sound>) {
   live threshold = pig.character.threshold
-  live is_fooled = pig.expectation(:fridge) <= @threshold
 
-  <section class="mind" class.squealing={pig.is_squealing()} id="mind-{pig.character.name}" aria-label={pig.character.label}>
+  <section
+    class="mind"
+    class.squealing={pig.is_squealing()}
+    id="mind-{pig.character.name}"
+    aria-label={pig.character.label}
+  >
     <div class="who">
       <svg viewBox="-68 -52 124 90" aria-hidden="true">
         <GuineaPig character={pig.character} mood={mood_of(pig, false)}/>
@@ -27,8 +31,8 @@ view Mind(pig: Pig, sounds: List<Sound>) {
         <h2>{pig.character.label}</h2>
         <p>"Squeals over {@threshold}"</p>
       </hgroup>
-      <span class="verdict" class.fooled={@is_fooled}>
-        if @is_fooled { "Fooled" } else { "Onto you" }
+      <span class="verdict" class.fooled={pig.is_fooled()}>
+        if pig.is_fooled() { "Fooled" } else { "Onto you" }
       </span>
     </div>
     <div class="chart" style.--threshold="{@threshold}%">
@@ -50,7 +54,13 @@ view Belief(pig: Pig, sound: Sound) {
       if pig.character.can_hear(sound) {
         <b>{pig.expectation(sound)}</b>
       } else {
-        <Icon class="deaf" name={icons.ear_off} role="img" aria-label="out of earshot" data-tip="Out of earshot"/>
+        <Icon
+          class="deaf"
+          name={icons.ear_off}
+          role="img"
+          aria-label="out of earshot"
+          data-tip="Out of earshot"
+        />
       }
     </p>
   </div>

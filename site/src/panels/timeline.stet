@@ -23,7 +23,14 @@ pub view Timeline() {
 }
 
 view ClockButtons() {
-  <button class="icon ghost" aria-label="Pause" data-tip="Pause" data-tip-keys="Esc" disabled={not game.is_running} on.click={game.pause()}>
+  <button
+    class="icon ghost"
+    aria-label="Pause"
+    data-tip="Pause"
+    data-tip-keys="Esc"
+    disabled={not game.is_running}
+    on.click={game.pause()}
+  >
     <Icon name={icons.pause}/>
   </button>
   <button
@@ -58,7 +65,11 @@ view Marker(noise: Noise, is_due: Bool) {
 // The stretch that the raid covers, or would if it began now. It wraps round at the hour.
 view RaidSpan(start: Int) {
   for offset in [0, ticks_per_hour] {
-    <div class="raid-span" style.left="{share_of_hour(start - offset)}%" style.width="{share_of_hour(raid_ticks)}%"></div>
+    <div
+      class="raid-span"
+      style.left="{share_of_hour(start - offset)}%"
+      style.width="{share_of_hour(raid_ticks)}%"
+    ></div>
   }
 }
 

@@ -28,6 +28,16 @@ pub fn Level.briefing(self) -> Str {
   }
 }
 
+// This is offered after a night has been lost.
+pub table tip(level: Level) -> Str {
+  :kettle     => "Feed just after the kettle, and tap between kettles. Do that twice, and then tap once more."
+  :cuckoo     => "Only the kettle stops at midnight, and it boils just three times. Don’t miss one."
+  :gap        => "Both of them hear the footsteps. At midnight, wait for the cuckoo to fade."
+  :both_ends  => "The Admiral is a slow learner, so feed after nearly every noise, and fit the taps between."
+  :old_habits => "Feed after the door only once the cuckoo has faded, and let the cuckoo disappoint them."
+  :full_house => "One feed can follow both the kettle and the door, and so teach all four."
+}
+
 pub fn Level.setup(self) -> Setup {
   match self {
     :kettle => Setup {

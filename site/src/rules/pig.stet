@@ -67,6 +67,9 @@ pub fn Pig.is_squealing(self) -> Bool {
   @excitement() > @character.threshold
 }
 
+// Whether it would keep quiet at the fridge, if it heard nothing else.
+pub fn Pig.is_fooled(self) -> Bool { @expectation(:fridge) <= @character.threshold }
+
 // How much hope it has beyond the least that it can live with. That's all that it can unlearn.
 pub fn Pig.spare_hope(self) -> Int { @expectations.sum() - least_hope }
 

@@ -10,9 +10,18 @@ pub view GuineaPig(character: Character, mood: Mood) {
     <g class="figure">
       <ellipse class="skin" cx="-20" cy="29" rx="8" ry="4"/>
       <ellipse class="skin" cx="27" cy="29" rx="9" ry="4"/>
-      <path class="coat" d="M-50 4C-47 -14 -32 -28 -12 -28C0 -28 6 -31 18 -30C40 -28 50 -12 49 4C48 22 36 29 18 29H-16C-34 28 -52 20 -50 4z"/>
-      <path class="patch" d="M2 -29C8 -30 12 -31 18 -30C40 -28 50 -12 49 4C48 18 42 24 33 27C14 18 20 -8 2 -29z"/>
-      <path class="blaze" d="M-50 4C-48 -8 -41 -18 -31 -24C-37 -12 -39 -4 -32 6C-26 14 -22 22 -24 28C-38 25 -52 18 -50 4z"/>
+      <path
+        class="coat"
+        d="M-50 4C-47 -14 -32 -28 -12 -28C0 -28 6 -31 18 -30C40 -28 50 -12 49 4C48 22 36 29 18 29H-16C-34 28 -52 20 -50 4z"
+      />
+      <path
+        class="patch"
+        d="M2 -29C8 -30 12 -31 18 -30C40 -28 50 -12 49 4C48 18 42 24 33 27C14 18 20 -8 2 -29z"
+      />
+      <path
+        class="blaze"
+        d="M-50 4C-48 -8 -41 -18 -31 -24C-37 -12 -39 -4 -32 6C-26 14 -22 22 -24 28C-38 25 -52 18 -50 4z"
+      />
       if character == :pickle {
         <path class="patch" d="M-24 -25l-5 -14l10 7l3 -13l6 12l10 -8l-2 13z"/>
       }
@@ -50,7 +59,12 @@ pub fn mood_of(pig: Pig, is_munching: Bool) -> Mood {
 pub view Cot(baby: Baby) {
   live is_restless = baby.unrest() >= 50
 
-  <g class="cot" class.restless={@is_restless} class.awake={baby.is_awake()} transform="translate(550 200)">
+  <g
+    class="cot"
+    class.restless={@is_restless}
+    class.awake={baby.is_awake()}
+    transform="translate(550 200)"
+  >
     <rect x="-72" y="22" width="144" height="14" rx="5" fill="#e9e2f5"/>
     <ellipse cx="-40" cy="19" rx="29" ry="9" fill="#fff"/>
     <g class="sleeper">
@@ -68,7 +82,10 @@ pub view Cot(baby: Baby) {
         <path class="line" d="M-50 -4q4 5 9 0M-31 -4q4 5 9 0M-39 9q3 3 6 0"/>
       }
     </g>
-    <path class="rails" d="M-76 54V-18M76 54V-8M-76 40H76M-76 22H76M-51 22v18M-25 22v18M0 22v18M25 22v18M51 22v18"/>
+    <path
+      class="rails"
+      d="M-76 54V-18M76 54V-8M-76 40H76M-76 22H76M-51 22v18M-25 22v18M0 22v18M25 22v18M51 22v18"
+    />
     <text class="snore" x="0" y="-30">
       if baby.is_awake() { "WAAAH!" } else if @is_restless { "mmh…" } else { "z z Z" }
     </text>

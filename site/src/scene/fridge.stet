@@ -37,7 +37,12 @@ pub view Player(is_reaching: Bool, is_caught: Bool, has_cake: Bool) {
     <path fill="#f7a8bd" d="M-19 0q-2 -13 12 -12q11 1 12 12zM1 0q-2 -13 12 -12q13 1 14 12z"/>
     <g class="torso">
       <rect x="-21" y="-124" width="42" height="70" rx="16" fill="#8499e6"/>
-      <path d="M-10 -120v63M1 -122v66M12 -120v63" stroke="#e9edff" stroke-opacity=".5" stroke-width="3"/>
+      <path
+        d="M-10 -120v63M1 -122v66M12 -120v63"
+        stroke="#e9edff"
+        stroke-opacity=".5"
+        stroke-width="3"
+      />
       <circle cx="3" cy="-142" r="21" fill="#e9b48f"/>
       <path fill="#e2606b" d="M-19 -146C-26 -150 -30 -142 -32 -132C-44 -168 12 -184 23 -152z"/>
       <path d="M-18 -146L23 -153" stroke="#fff3df" stroke-width="7" stroke-linecap="round"/>

@@ -50,7 +50,13 @@ view Kettle() {
     <path d="M68 394q15 -30 30 0" fill="none" stroke="#2a2140" stroke-width="5"/>
     <path fill="#e07f3c" d="M100 408l14 -17l6 3l-12 24z"/>
     <path fill="#ff9f5a" d="M58 424q-2 -35 25 -35t25 35z"/>
-    <path d="M67 412q1 -11 9 -15" fill="none" stroke="#ffd9b8" stroke-width="3" stroke-linecap="round"/>
+    <path
+      d="M67 412q1 -11 9 -15"
+      fill="none"
+      stroke="#ffd9b8"
+      stroke-width="3"
+      stroke-linecap="round"
+    />
   </g>
 }
 
@@ -67,7 +73,16 @@ view Granny() {
 }
 
 view FrontDoor() {
-  <rect x="974" y="346" width="84" height="172" rx="3" fill="#171a3d" stroke="#cdbfd6" stroke-width="5"/>
+  <rect
+    x="974"
+    y="346"
+    width="84"
+    height="172"
+    rx="3"
+    fill="#171a3d"
+    stroke="#cdbfd6"
+    stroke-width="5"
+  />
   <g class="swings">
     <rect x="977" y="349" width="78" height="169" fill="#d9678b"/>
     <path fill="#171a3d" stroke="#f7c5d5" stroke-width="3" d="M994 392a22 22 0 0 1 44 0z"/>
@@ -83,9 +98,20 @@ view CuckooClock() {
       <circle cy="48" r="6" fill="#ffd95e"/>
     </g>
     <path fill="#9c6b48" d="M-24 26v-44l24 -20l24 20v44z"/>
-    <path d="M-31 -14l31 -26l31 26" fill="none" stroke="#5e3b2c" stroke-width="7" stroke-linecap="round"/>
+    <path
+      d="M-31 -14l31 -26l31 26"
+      fill="none"
+      stroke="#5e3b2c"
+      stroke-width="7"
+      stroke-linecap="round"
+    />
     <circle cy="8" r="14" fill="#fff3df"/>
-    <path d="M0 8v-8" stroke="#3b2630" stroke-width="3" transform="rotate({hand_degrees(12) - 90} 0 8)"/>
+    <path
+      d="M0 8v-8"
+      stroke="#3b2630"
+      stroke-width="3"
+      transform="rotate({hand_degrees(12) - 90} 0 8)"
+    />
     <path d="M0 8v-12" stroke="#3b2630" stroke-width="2" transform="rotate({hand_degrees(1)} 0 8)"/>
     <circle cy="-18" r="7" fill="#3b2630"/>
     <g class="bird">
@@ -101,7 +127,12 @@ fn hand_degrees(hours: Int) -> Int { game.night.tick * 360 / (hours * ticks_per_
 
 view Pipes() {
   <g class="rattles">
-    <path d="M190 116v60q0 14 14 14h8q14 0 14 14v50" fill="none" stroke="#5fd6b0" stroke-width="10"/>
+    <path
+      d="M190 116v60q0 14 14 14h8q14 0 14 14v50"
+      fill="none"
+      stroke="#5fd6b0"
+      stroke-width="10"
+    />
     <path d="M182 140h16M218 232h16M208 182v16" stroke="#2f8f76" stroke-width="6"/>
     <circle cx="190" cy="164" r="9" fill="#fff3df" stroke="#2f8f76" stroke-width="3"/>
     <path d="M190 164l4 -5" stroke="#c2334d" stroke-width="2"/>

@@ -31,7 +31,10 @@ view Ears(pig: Pig) {
   live sounds = Sound.all.filter(sound => pig.is_hearing(sound))
 
   for i, sound in @sounds key sound.name {
-    <g class="in-ear sound-{sound.name}" transform="translate({i * 28 - (@sounds.size - 1) * 14} -54)">
+    <g
+      class="in-ear sound-{sound.name}"
+      transform="translate({i * 28 - (@sounds.size - 1) * 14} -54)"
+    >
       <circle r="15"/>
       <SoundIcon sound={sound} x="-10" y="-10" width="20" height="20"/>
     </g>
@@ -54,7 +57,11 @@ view Lessons(character: Character) {
   for i, recent in recent_lessons(character) key i {
     (lesson, age) = recent
     change = lesson.to - lesson.from
-    <text class="lesson sound-{lesson.sound.name}" y={-102 - i * 19} opacity={min((lesson_ticks - age) / 10.0, 1.0)}>
+    <text
+      class="lesson sound-{lesson.sound.name}"
+      y={-102 - i * 19}
+      opacity={min((lesson_ticks - age) / 10.0, 1.0)}
+    >
       "{lesson.sound.label} {if change > 0 { "+" } else { "−" }}{change.abs()}"
     </text>
   }

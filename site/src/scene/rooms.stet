@@ -3,7 +3,12 @@
 pub view Outside() {
   <g class="outside">
     for i in 0..26 {
-      <circle class="star" cx={(i * 397 + 30) % 1100} cy={(i * i * 13 + 7) % 96} r={if i % 3 == 0 { 1.8 } else { 1.1 }}/>
+      <circle
+        class="star"
+        cx={(i * 397 + 30) % 1100}
+        cy={(i * i * 13 + 7) % 96}
+        r={if i % 3 == 0 { 1.8 } else { 1.1 }}
+      />
     }
     <path fill="#fdf0c2" d="M1062 14a24 24 0 1 0 22 36a20 20 0 0 1 -22 -36z"/>
     <rect x="0" y="536" width="1100" height="24" rx="12" fill="#22384a"/>
@@ -48,7 +53,10 @@ view Bathroom() {
   <circle cx="99" cy="203" r="14" fill="#fff" opacity=".8"/>
   <path fill="#f7cd4f" d="M118 200a8 8 0 1 1 13 0q8 2 13 -3q1 15 -14 15t-12 -12z"/>
   <path fill="#ee7f42" d="M117 191l-7 3l7 3z"/>
-  <path fill="#cfdae6" d="M54 214H166q0 34 -24 34H78q-24 0 -24 -34zM72 246h9v9h-11zM139 246h9l2 9h-11z"/>
+  <path
+    fill="#cfdae6"
+    d="M54 214H166q0 34 -24 34H78q-24 0 -24 -34zM72 246h9v9h-11zM139 246h9l2 9h-11z"
+  />
   <rect x="48" y="208" width="124" height="9" rx="4.5" fill="#eef3f8"/>
   <ellipse cx="298" cy="163" rx="21" ry="26" fill="#86adc2" stroke="#c9a56b" stroke-width="4"/>
   <path fill="#cfdae6" d="M270 208h56q-2 18 -20 19v27h-16v-27q-18 -1 -20 -19z"/>
@@ -60,7 +68,12 @@ view Nursery() {
   <Pane x={384} y={136}/>
   <circle cx="690" cy="196" r="66" fill="url(#lamplight)"/>
   <rect x="660" y="212" width="60" height="42" rx="3" fill="#b98a67"/>
-  <path d="M666 233h48M686 223h8M686 244h8" stroke="#7d563f" stroke-width="3" stroke-linecap="round"/>
+  <path
+    d="M666 233h48M686 223h8M686 244h8"
+    stroke="#7d563f"
+    stroke-width="3"
+    stroke-linecap="round"
+  />
   <path fill="#ffe9b8" d="M685 198h10l2 14h-14z"/>
   <path fill="#f2877b" d="M672 199a18 17 0 0 1 36 0z"/>
   <rect x="392" y="236" width="18" height="18" rx="2" fill="#e8917f"/>
@@ -75,7 +88,10 @@ view Landing() {
   <circle cx="996" cy="200" r="4" fill="#e6c27a"/>
   <rect x="780" y="142" width="46" height="36" fill="#6f94a3" stroke="#c9a56b" stroke-width="4"/>
   <path fill="#3f6b5c" d="M782 176l14 -20l10 12l7 -7l11 15z"/>
-  <path fill="#5a9a6c" d="M946 232q-24 -14 -18 -38q15 10 18 30q-4 -30 6 -46q8 22 -2 46q8 -18 22 -22q0 22 -22 30z"/>
+  <path
+    fill="#5a9a6c"
+    d="M946 232q-24 -14 -18 -38q15 10 18 30q-4 -30 6 -46q8 22 -2 46q8 -18 22 -22q0 22 -22 30z"
+  />
   <path fill="#bd7355" d="M934 230h28l-4 24h-20z"/>
 }
 
@@ -90,7 +106,12 @@ view Kitchen() {
   <rect x="74" y="298" width="20" height="32" rx="4" fill="#e8dcc0"/>
   <rect x="100" y="312" width="22" height="18" rx="4" fill="#f0cf77"/>
   <rect x="32" y="432" width="102" height="86" fill="#d9c7a3"/>
-  <path d="M83 440v72M74 456v14M92 456v14" stroke="#9c8763" stroke-width="3" stroke-linecap="round"/>
+  <path
+    d="M83 440v72M74 456v14M92 456v14"
+    stroke="#9c8763"
+    stroke-width="3"
+    stroke-linecap="round"
+  />
   <rect x="32" y="424" width="108" height="10" rx="3" fill="#8a5f48"/>
 }
 
