@@ -9,8 +9,8 @@ main {
   color: var(--ink);
 }
 
-header { grid-column: 1 / -1 }
-h1 { margin: 0; font: italic 700 1.6rem var(--font-heading) }
+header { display: flex; flex-wrap: wrap; grid-column: 1 / -1; gap: 0.5rem; align-items: center }
+h1 { margin: 0 auto 0 0; font: italic 700 1.6rem var(--font-heading) }
 .play, aside { display: grid; gap: 0.7rem; align-content: start; min-width: 0 }
 .stage, .cards { grid-area: 1 / 1 }
 .cards { display: grid; place-items: start end; padding: 0.6rem 0.4rem 0 0; pointer-events: none }

@@ -5,12 +5,13 @@ import ./panels/advice { Coach, FieldNotes }
 import ./panels/cards { Cards }
 import ./panels/controls { Controls }
 import ./panels/minds { Minds }
+import ./panels/nights { NightPicker }
 import ./panels/timeline { Timeline }
 import ./scene/house { House }
 
 view Page() {
   <main class="dark" on.keydown={press_key(event)} on.keyup={game.let_go(:key(event.key))}>
-    <header><h1>"Quietly to the Fridge"</h1></header>
+    <header><h1>"Quietly to the Fridge"</h1><NightPicker/></header>
     <div class="play">
       <div class="stage"><House/></div>
       <Timeline/>

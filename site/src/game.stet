@@ -1,6 +1,7 @@
 // The night that's being played, and the clock and the button that drive it.
+import ./progress
 import ./rules/diary { Entry, Event, events_between }
-import ./rules/levels { Level }
+import ./rules/levels { Level, stars }
 import ./rules/night { Night }
 import ./rules/time { ticks_per_second }
 
@@ -14,8 +15,8 @@ pub type Grip = key(Text) | pointer(Int)
 pub type Halt = briefing | paused | midnight
 
 pub var halt: Halt? = :briefing
-pub var level = Level.kettle
-pub var night = Night(Level.kettle.setup())
+pub var level = progress.first_unwon()
+pub var night = Night(@level.setup())
 pub var diary: List<Entry> = []
 
 // How much of the next tick has gone by. Once the night is over, this runs on past 1, so that the
@@ -112,6 +113,7 @@ fn tick() {
   @night.advance()
   record(events_between(before, @night))
   if before.stage == :evening and @night.stage == :lurking { stop_clock(:midnight) }
+  if @night.is_over() { progress.award(@level, stars(@night).size) }
 }
 
 fn record(events: [Event]) {

@@ -1,0 +1,19 @@
+nav { display: flex; gap: 0.3rem }
+
+button {
+  display: grid;
+  flex: 1;
+  justify-items: center;
+  min-width: 2.8rem;
+  padding: 0.25rem 0.3rem;
+  border-radius: 0.6rem;
+  background: var(--panel);
+  color: var(--dim);
+  line-height: 1.1;
+  cursor: pointer;
+}
+
+button:hover { color: var(--ink) }
+button[aria-current="step"] { box-shadow: inset 0 0 0 2px #bfe6ec; color: var(--ink) }
+.pips { color: var(--line); font-size: 0.65rem }
+.lit { color: #ffc93c }

@@ -1,0 +1,24 @@
+// A button for each night, with its best result.
+import ../game
+import ../progress
+import ../rules/levels { Level, Star }
+
+pub view NightPicker() {
+  <nav aria-label="Nights">
+    for level in Level.all key level.name {
+      best = progress.best_stars(level)
+      <button
+        class="plain"
+        aria-label="Night {level.number()}: {level.title}, {best.with_noun("star", "stars")}"
+        aria-current={if level == game.level { "step" } else { "false" }}
+        data-tip={level.title}
+        on.click={game.choose(level)}
+      >
+        <b>"{level.number()}"</b>
+        <span class="pips">
+          for i in 0..Star.all.size { <span class.lit={i < best}>"★"</span> }
+        </span>
+      </button>
+    }
+  </nav>
+}
