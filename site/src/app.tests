@@ -78,3 +78,25 @@ test "the coach talks through the first lesson" {
   wait(2s)
   expect tab.has_text(coach, "Wait for the kettle")
 }
+
+test "the ending graphs each pig's own lessons, and leaves out what it can't hear" {
+  tab = test_tabs.open_tab("/")
+  tab.click("Night 4: Both Ends, 0 stars")
+  tab.click("Begin the evening")
+
+  // The kettle boils on tick 64. The leaves land on tick 96, and a tap on tick 100 fades on 130.
+  wait(4030ms)
+  helpers.hold(tab, 1s)
+  tab.press("space")
+  wait(2s)
+  tab.click("Skip to midnight")
+  tab.click("Creep downstairs")
+  expect tab.count(css(".curve")) == 0
+  helpers.hold(tab, 2s)
+  expect tab.attribute(css("#mind-biscuit .curve.sound-kettle"), "d") == "M0 100H96V60H480"
+  expect tab.attribute(css("#mind-biscuit .curve.sound-fridge"), "d") == "M0 0H130V40H480"
+  expect tab.attribute(css("#mind-admiral .curve.sound-fridge"), "d") == "M0 0H480"
+  expect tab.attribute(css("#mind-admiral .threshold"), "d") == "M0 55H480"
+  expect tab.count(css("#mind-admiral .curve.sound-kettle")) == 0
+  expect tab.count(css("#mind-admiral .deaf")) == 1 and tab.count(css("#mind-biscuit .deaf")) == 2
+}

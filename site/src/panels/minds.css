@@ -1,5 +1,9 @@
 .minds { display: grid; gap: 0.5rem; grid-template-columns: repeat(auto-fit, minmax(15rem, 1fr)) }
 
+/* The bars shrink so that every pig's card fits beside the house. */
+.minds { --well-height: 5.5rem }
+.minds:has(.mind:nth-of-type(4)) { --well-height: clamp(2.6rem, 25dvh - 7.9rem, 5.5rem) }
+
 .mind {
   display: grid;
   gap: 0.4rem;
@@ -33,13 +37,14 @@ hgroup p { color: var(--dim); font-size: 0.75rem; line-height: 1.2 }
 
 .chart { display: flex; gap: 0.3rem }
 .column { flex: 1; min-width: 0 }
+.as-legend .well { display: none }
 .combined { margin-left: 0.35rem }
 
 .well {
   position: relative;
   display: flex;
   flex-direction: column-reverse;
-  height: var(--well-height, 5.5rem);
+  height: var(--well-height);
   border-radius: 0.3rem;
   background: var(--well);
   overflow: hidden;

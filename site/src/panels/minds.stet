@@ -5,6 +5,7 @@ import ../rules/pig { Pig }
 import ../rules/sound { Sound }
 import ../scene/creatures { GuineaPig, mood_of }
 import ../sound_icon { SoundIcon }
+import ./curves { Curves }
 
 pub view Minds() {
   <div class="minds">
@@ -35,7 +36,8 @@ view Mind(pig: Pig, sounds: List<Sound>) {
         if pig.is_fooled() { "Fooled" } else { "Onto you" }
       </span>
     </div>
-    <div class="chart" style.--threshold="{@threshold}%">
+    if game.is_settled { <Curves pig={pig} sounds={sounds}/> }
+    <div class="chart" class.as-legend={game.is_settled} style.--threshold="{@threshold}%">
       for sound in sounds key sound.name { <Belief pig={pig} sound={sound}/> }
       <Combined pig={pig}/>
     </div>

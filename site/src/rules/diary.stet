@@ -33,3 +33,16 @@ fn changes(before: Pig, after: Pig) -> List<Event> {
 
   events
 }
+
+// One expectation over the night, as the tick and the new value at each change.
+pub fn history(diary: [Entry], pig: Pig, sound: Sound) -> List<(Int, Int)> {
+  var points = List<(Int, Int)>()
+  for entry in diary {
+    :lesson(lesson) = entry.event else continue
+    if lesson.character != pig.character or lesson.sound != sound { continue }
+    if points.is_empty() { points.push((0, lesson.from)) }
+    points.push((entry.tick, lesson.to))
+  }
+
+  if points.is_empty() { [(0, pig.expectation(sound))] } else { points }
+}
