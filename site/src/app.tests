@@ -1,5 +1,5 @@
-import test_tabs { css, wait }
-import ./helpers { begin }
+import test_tabs { css, open_tab, wait }
+import ./helpers { begin, hold, hurry_downstairs }
 
 with test_tabs
 
@@ -71,7 +71,7 @@ test "the coach talks through the first lesson" {
   expect tab.has_text(coach, "Wait for the kettle")
   wait(5s)
   expect tab.has_text(coach, "Hold the button until")
-  helpers.hold(tab, 1s)
+  hold(tab, 1s)
   expect tab.has_text(coach, "Now tap")
   tab.press("space")
   expect tab.has_text(coach, "sink in")
@@ -80,19 +80,18 @@ test "the coach talks through the first lesson" {
 }
 
 test "the ending graphs each pig's own lessons, and leaves out what it can't hear" {
-  tab = test_tabs.open_tab("/")
+  tab = open_tab("/")
   tab.click("Night 4: Both Ends, 0 stars")
   tab.click("Begin the evening")
 
   // The kettle boils on tick 64. The leaves land on tick 96, and a tap on tick 100 fades on 130.
   wait(4030ms)
-  helpers.hold(tab, 1s)
+  hold(tab, 1s)
   tab.press("space")
   wait(2s)
-  tab.click("Skip to midnight")
-  tab.click("Creep downstairs")
+  hurry_downstairs(tab)
   expect tab.count(css(".curve")) == 0
-  helpers.hold(tab, 2s)
+  hold(tab, 2s)
   expect tab.attribute(css("#mind-biscuit .curve.sound-kettle"), "d") == "M0 100H96V60H480"
   expect tab.attribute(css("#mind-biscuit .curve.sound-fridge"), "d") == "M0 0H130V40H480"
   expect tab.attribute(css("#mind-admiral .curve.sound-fridge"), "d") == "M0 0H480"

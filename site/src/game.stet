@@ -7,6 +7,7 @@ import ./rules/time { ticks_per_second }
 
 // A hidden or busy tab misses frames, and shouldn't lose the night for it.
 const longest_frame_ms = 250.0
+const hurrying_speed = 12.0
 const settling_ticks = 36.0
 
 pub type Grip = key(Text) | pointer(Int)
@@ -18,6 +19,7 @@ pub var halt: Halt? = :briefing
 pub var level = progress.first_unwon()
 pub var night = Night(@level.setup())
 pub var diary: List<Entry> = []
+pub var is_hurrying = false
 
 // How much of the next tick has gone by. Once the night is over, this runs on past 1, so that the
 // last ripples can spread.
@@ -30,6 +32,7 @@ pub live is_running = @halt is none and not @night.is_over()
 
 // A raid that was interrupted goes on when the button is held again.
 pub live is_raid_paused = @halt == :paused and @night.stage == :raiding
+pub live can_hurry = @is_running and @night.stage == :evening
 pub live can_grab = @is_running or @is_raid_paused
 
 // The ending is left on show for a moment before anything covers it.
@@ -42,7 +45,6 @@ pub fn choose(chosen: Level) {
   @level = chosen
   @night = Night(chosen.setup())
   @diary = []
-  @part_tick = 0.0
   stop_clock(:briefing)
 }
 
@@ -54,20 +56,20 @@ pub fn pause() {
   stop_clock(:paused)
 }
 
-pub fn skip_to_midnight() {
-  if not @is_running or @night.stage != :evening { return }
-  @night.skip_to_midnight()
-  stop_clock(:midnight)
-}
+// Hurrying only runs the clock faster, so the pigs and the baby still live through every tick.
+pub fn toggle_hurry() { @is_hurrying = @can_hurry and not @is_hurrying }
 
 fn stop_clock(reason: Halt) {
   @halt = reason
+  @is_hurrying = false
+  @part_tick = 0.0
   @grips = []
 }
 
 pub fn grab(grip: Grip) {
   if not @can_grab or @grips.has(grip) { return }
   @halt = none
+  @is_hurrying = false
   @grips.push(grip)
   if @night.held is not none { return }
   @night.open_fridge()
@@ -99,7 +101,9 @@ task keep_time {
   var last_frame = await Window.next_frame()
   loop {
     frame = await Window.next_frame()
-    @part_tick += min(frame - last_frame, longest_frame_ms) * F64(ticks_per_second) / 1000.0
+    seconds = min(frame - last_frame, longest_frame_ms) / 1000.0
+    speed = if @is_hurrying { hurrying_speed } else { 1.0 }
+    @part_tick += seconds * speed * F64(ticks_per_second)
     last_frame = frame
     while @part_tick >= 1.0 and @is_running {
       @part_tick -= 1.0
@@ -113,7 +117,13 @@ fn tick() {
   @night.advance()
   record(events_between(before, @night))
   if before.stage == :evening and @night.stage == :lurking { stop_clock(:midnight) }
-  if @night.is_over() { progress.award(@level, stars(@night).size) }
+  if @night.is_over() { finish() }
+}
+
+fn finish() {
+  @is_hurrying = false
+  @part_tick = 0.0
+  progress.award(@level, stars(@night).size)
 }
 
 fn record(events: [Event]) {

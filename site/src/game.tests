@@ -1,5 +1,5 @@
 import test_tabs { css, open_tab, wait }
-import ./helpers { begin, card_title, clock, hold, hold_button, ready_to_raid }
+import ./helpers { begin, card_title, clock, hold, hold_button, hurry_downstairs, ready_to_raid }
 
 with test_tabs
 
@@ -33,8 +33,7 @@ test "a fooled pig and a six-second hold win the night, and lead to the next" {
 test "a squeal in the raid names the pig and the sound, and the night can be tried afresh" {
   tab = begin()
   hold(tab, 1s)
-  tab.click("Skip to midnight")
-  tab.click("Creep downstairs")
+  hurry_downstairs(tab)
   hold(tab, 2s)
   expect tab.texts(css(".note h2 + p")) == ["Biscuit heard the fridge (100), and squeals over 40."]
   expect tab.texts(css(".baby b")) == ["Awake!"] and tab.has_text(css(".tip"), "after the kettle")
@@ -137,4 +136,19 @@ test "the fridge stays open until both the key and the pointer have let go" {
   expect tab.count(css(".fridge.open")) == 1
   tab.pointer_up()
   expect tab.count(css(".fridge.open")) == 0
+}
+
+test "the pigs go on learning while the clock is hurried, and the button slows it down again" {
+  tab = begin()
+  wait(5s)
+  hold(tab, 1030ms)
+  tab.click("Hurry to midnight")
+  wait(2s)
+  expect clock(tab) == "10:15 pm"
+
+  // One kettle has faded with no lettuce, which took 40 down to 24, and the next is boiling.
+  expect tab.texts(css("#mind-biscuit b")) == ["100", "24", "24"]
+  tab.press("space")
+  wait(2s)
+  expect clock(tab) == "10:20 pm"
 }

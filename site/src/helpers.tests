@@ -19,7 +19,16 @@ pub fn card_title(tab: BrowserTab) -> Text { tab.texts(css(".note h2")).join("")
 
 pub fn clock(tab: BrowserTab) -> Text { tab.texts(css(".clock")).join("") }
 
-// Plays an evening's moves from nine o'clock, in which a minute lasts 400ms, and skips the rest.
+pub fn hurry_downstairs(tab: BrowserTab) {
+  tab.click("Hurry to midnight")
+  tab.set_frame_rate(4)
+  wait(6500ms)
+  tab.set_frame_rate(10)
+  tab.click("Creep downstairs")
+}
+
+// Plays an evening's moves from nine o'clock, in which a minute lasts 400ms, and hurries through
+// the rest.
 pub fn play_until_midnight(tab: BrowserTab, moves: [Move]) {
   tab.set_frame_rate(10)
   var elapsed = 0s
@@ -36,8 +45,7 @@ pub fn play_until_midnight(tab: BrowserTab, moves: [Move]) {
   }
 
   wait(1600ms)
-  tab.click("Skip to midnight")
-  tab.click("Creep downstairs")
+  hurry_downstairs(tab)
 }
 
 // The first night at midnight, with Biscuit fooled.

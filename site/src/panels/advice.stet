@@ -4,7 +4,7 @@ import ../rules/coach { advise }
 
 // The first night is talked through. After that, the player is on their own.
 pub view Coach() {
-  live advice = if game.is_running { advise(game.night) } else { none }
+  live advice = if game.is_running and not game.is_hurrying { advise(game.night) } else { none }
 
   if game.level == :kettle {
     <p class="coach" class.urgent={@advice is some(:feed | :peek | :raid)} role="status">

@@ -35,10 +35,11 @@ view ClockButtons() {
   </button>
   <button
     class="icon ghost"
-    aria-label="Skip to midnight"
-    data-tip="Skip to midnight"
-    disabled={not game.is_running or game.night.stage != :evening}
-    on.click={game.skip_to_midnight()}
+    aria-label="Hurry to midnight"
+    data-tip="Hurry to midnight"
+    aria-pressed={game.is_hurrying}
+    disabled={not game.can_hurry}
+    on.click={game.toggle_hurry()}
   >
     <Icon name={icons.fast_forward}/>
   </button>

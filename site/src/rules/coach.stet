@@ -8,7 +8,7 @@ pub table Advice | text: Str {
   let_it_sink_in | "No lettuce is coming. Let that sink in…"
   let_baby_rest  | "Shh. Give the baby a moment to settle."
   no_lettuce     | "The lettuce has run out, and he isn’t convinced. Pause to start over."
-  fooled         | "The fridge is under his line, so he’s fooled! You can skip to midnight."
+  fooled         | "The fridge is under his line, so he’s fooled! Press » to hurry on to midnight."
   raid           | "Hold the button, and keep holding."
   hopeless       | "He still expects too much of the fridge. This will be loud."
 }

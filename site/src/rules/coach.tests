@@ -31,6 +31,6 @@ test "the coach says so when the lettuce has been wasted" {
 
   for _ in 0..60 { night.advance() }
   expect advise(night) == :no_lettuce
-  night.skip_to_midnight()
+  while night.stage == :evening { night.advance() }
   expect advise(night) == :hopeless
 }

@@ -78,17 +78,6 @@ pub fn Night.shut_fridge(edit self) {
   @held = none
 }
 
-// Skips whatever is left of the evening. The pigs hear none of it.
-pub fn Night.skip_to_midnight(edit self) {
-  claim @pigs == old @pigs and @leaves_left == old @leaves_left
-  claim @stage == if old @stage == :evening { Stage.lurking } else { old @stage }
-
-  if @stage != :evening { return }
-  @tick = midnight
-  @stage = :lurking
-  @held = none
-}
-
 // Whether the coming tick makes this sound. The fridge rattles for as long as it's being raided.
 pub fn Night.will_sound(self, sound: Sound) -> Bool {
   schedule.is_made(@schedule, sound, @tick + 1) or (sound == :fridge and @stage == :raiding)

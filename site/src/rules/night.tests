@@ -36,7 +36,7 @@ fn lurking_night() -> Night {
   pig.hear(:fridge)
   for _ in 0..30 { pig.wait() }
   var night = night_with([pig])
-  night.skip_to_midnight()
+  run(edit night, midnight)
   night
 }
 
@@ -102,7 +102,7 @@ test "a noise in the middle of the raid can tip a pig over" {
 
 test "an untaught pig gives the raid away at once" {
   var night = night_with([Pig(:biscuit)])
-  night.skip_to_midnight()
+  run(edit night, midnight)
   night.open_fridge()
   expect night.stage == :over(:squealed)
 }
