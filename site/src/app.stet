@@ -1,4 +1,5 @@
 // Quietly to the Fridge: teach the guinea pigs the wrong sound, and then raid the fridge.
+import icons { Icon }
 import widgets/tooltips
 import ./game
 import ./panels/advice { Coach, FieldNotes }
@@ -8,10 +9,14 @@ import ./panels/minds { Minds }
 import ./panels/nights { NightPicker }
 import ./panels/timeline { Timeline }
 import ./scene/house { House }
+import ./speaker
+import ./synth { Synth, WebAudio }
+
+with Synth = WebAudio {}
 
 view Page() {
   <main class="dark" on.keydown={press_key(event)} on.keyup={game.let_go(:key(event.key))}>
-    <header><h1>"Quietly to the Fridge"</h1><NightPicker/></header>
+    <header><h1>"Quietly to the Fridge"</h1><MuteButton/><NightPicker/></header>
     <div class="play">
       <div class="stage"><House/></div>
       <Timeline/>
@@ -22,6 +27,18 @@ view Page() {
     <aside><Minds/><FieldNotes/></aside>
     <tooltips.Tooltips/>
   </main>
+}
+
+view MuteButton() {
+  <button
+    class="icon ghost"
+    aria-label="Mute"
+    aria-pressed={speaker.is_muted}
+    data-tip="Mute"
+    on.click={speaker.toggle_mute()}
+  >
+    <Icon name={if speaker.is_muted { icons.volume_x } else { icons.volume_2 }}/>
+  </button>
 }
 
 // While the clock runs, Space works the fridge wherever the focus is.

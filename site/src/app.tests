@@ -1,7 +1,8 @@
 import test_tabs { css, open_tab, wait }
-import ./helpers { begin, hold, hurry_downstairs }
+import ./helpers { Silence, begin, hold, hurry_downstairs }
+import ./synth { Synth }
 
-with test_tabs
+with test_tabs, Synth = Silence {}
 
 test "a tap opens the fridge and sets Biscuit off, but tosses nothing" {
   tab = begin()

@@ -4,10 +4,13 @@ import ./rules/diary { Entry, Event, events_between }
 import ./rules/levels { Level, stars }
 import ./rules/night { Night }
 import ./rules/time { ticks_per_second }
+import ./speaker
+import ./synth { Synth }
 
 // A hidden or busy tab misses frames, and shouldn't lose the night for it.
 const longest_frame_ms = 250.0
 const hurrying_speed = 12.0
+const ticks_between_wheeks = 7
 const settling_ticks = 36.0
 
 pub type Grip = key(Text) | pointer(Int)
@@ -48,7 +51,10 @@ pub fn choose(chosen: Level) {
   stop_clock(:briefing)
 }
 
-pub fn carry_on() { @halt = none }
+pub fn carry_on() {
+  Synth.switch_on()
+  @halt = none
+}
 
 pub fn pause() {
   if not @is_running { return }
@@ -74,12 +80,16 @@ pub fn grab(grip: Grip) {
   if @night.held is not none { return }
   @night.open_fridge()
   record([:noise(:fridge)])
+  wheek()
+  finish_if_over()
 }
 
 pub fn let_go(grip: Grip) {
   if not @grips.has(grip) { return }
   @grips.retain(other => other != grip)
-  if @grips.is_empty() { @night.shut_fridge() }
+  if not @grips.is_empty() or @night.is_over() { return }
+  @night.shut_fridge()
+  finish_if_over()
 }
 
 // The browser took the pointer away, which isn't the player letting go of a raid.
@@ -117,17 +127,30 @@ fn tick() {
   @night.advance()
   record(events_between(before, @night))
   if before.stage == :evening and @night.stage == :lurking { stop_clock(:midnight) }
-  if @night.is_over() { finish() }
+  if @night.tick % ticks_between_wheeks == 0 { wheek() }
+  finish_if_over()
 }
 
-fn finish() {
+fn finish_if_over() {
+  :over(ending) = @night.stage else return
+  speaker.play_ending(ending)
   @is_hurrying = false
   @part_tick = 0.0
   progress.award(@level, stars(@night).size)
 }
 
 fn record(events: [Event]) {
-  for event in events { @diary.push(Entry { tick: @night.tick, event }) }
+  for event in events {
+    @diary.push(Entry { tick: @night.tick, event })
+    if not @is_hurrying { speaker.play_event(event) }
+  }
+}
+
+fn wheek() {
+  if @is_hurrying { return }
+  for pig in @night.pigs {
+    if pig.is_squealing() { speaker.wheek(pig.character) }
+  }
 }
 
 // How many ticks ago this last happened, if it has.

@@ -1,7 +1,10 @@
 import test_tabs { css, open_tab, wait }
-import ./helpers { begin, card_title, clock, hold, hold_button, hurry_downstairs, ready_to_raid }
+import ./helpers {
+  Silence, begin, card_title, clock, hold, hold_button, hurry_downstairs, ready_to_raid,
+}
+import ./synth { Synth }
 
-with test_tabs
+with test_tabs, Synth = Silence {}
 
 test "nothing happens until the evening is begun, which Space can do" {
   tab = open_tab("/")

@@ -1,5 +1,13 @@
 import test_tabs { BrowserTab, css, open_tab, wait }
 import ./rules/levels { Move }
+import ./synth { Synth, Tone }
+
+pub data Silence {}
+
+pub Silence is Synth {
+  fn switch_on(self) {}
+  fn play(self, _tone: Tone) {}
+}
 
 pub const hold_button = "Hold to open the fridge"
 

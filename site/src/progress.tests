@@ -1,8 +1,9 @@
 import test_tabs { BrowserTab, css, open_tab, wait }
-import ./helpers { begin, card_title, clock, hold, play_until_midnight, ready_to_raid }
+import ./helpers { Silence, begin, card_title, clock, hold, play_until_midnight, ready_to_raid }
 import ./rules/levels { Move }
+import ./synth { Synth }
 
-with test_tabs
+with test_tabs, Synth = Silence {}
 
 fn lit_stars(tab: BrowserTab) -> Int { tab.count(css("nav .lit")) }
 

@@ -1,0 +1,84 @@
+// Every sound is made here from a few sliding tones. The game can be played without any of them.
+import storage
+import ./rules/diary { Event }
+import ./rules/night { Ending }
+import ./rules/pig { Character }
+import ./rules/sound { Sound }
+import ./synth { Synth, Tone }
+
+live mute_setting = storage.slot("muted", false)
+pub live is_muted = @mute_setting.value
+
+pub fn toggle_mute() { @mute_setting.set(not @is_muted) }
+
+pub fn play_event(event: Event) {
+  match event {
+    :noise(sound) => play_noise(sound)
+    :leaf(character) => munch(character)
+    :lesson(_) => return
+  }
+}
+
+fn play_noise(sound: Sound) {
+  match sound {
+    :fridge => {
+      tone(170, 60, 0.12, volume: 0.3)
+      tone(2300, 2250, 0.15, delay: 0.06, volume: 0.03)
+    }
+    :kettle => {
+      tone(1150, 1650, 1.3, volume: 0.07)
+      tone(1165, 1675, 1.3, volume: 0.04)
+    }
+    :steps => for step in 0..5 {
+      tone(190 - step % 2 * 30, 70, 0.12, delay: F64(step) * 0.33, volume: 0.3)
+    }
+    :door => {
+      tone(210, 390, 0.5, volume: 0.04, is_harsh: true)
+      tone(140, 50, 0.2, delay: 0.55, volume: 0.35)
+    }
+    :cuckoo => for i, pitch in [740, 590, 740, 590] {
+      tone(pitch, pitch, 0.26, delay: F64(i) * 0.28 + F64(i / 2) * 0.2)
+    }
+    :pipes => for i in 0..7 {
+      tone(240 + i * 97 % 160, 520, 0.1, delay: F64(i) * 0.15, volume: 0.12)
+    }
+  }
+}
+
+fn munch(character: Character) {
+  for bite in 0..6 {
+    delay = 0.35 + F64(bite) * 0.15 + F64(Int(character)) * 0.04
+    tone(900, 300, 0.03, delay: delay, volume: 0.04, is_harsh: true)
+  }
+}
+
+// Each pig has its own pitch, and comes in a little after its neighbor.
+pub fn wheek(character: Character) {
+  pitch = [900, 1100, 1300, 720][Int(character)]
+  tone(pitch, pitch * 2, 0.24, delay: F64(Int(character)) * 0.06, volume: 0.035, is_harsh: true)
+}
+
+pub fn play_ending(ending: Ending) {
+  match ending {
+    :snack => for i, pitch in [523, 659, 784, 1047] {
+      tone(pitch, pitch, 0.7, delay: F64(i) * 0.16)
+    }
+    :baby_woke | :squealed => for sob in 0..3 {
+      tone(560, 390, 0.55, delay: 0.3 + F64(sob) * 0.6, volume: 0.07, is_harsh: true)
+    }
+    :let_go | :dozed_off => tone(390, 190, 0.8)
+  }
+}
+
+fn tone(
+  from: Int,
+  to: Int,
+  length: F64,
+  delay: F64 = 0.0,
+  volume: F64 = 0.15,
+  is_harsh: Bool = false,
+) {
+  if not @is_muted {
+    Synth.play(Tone { from, to, length, delay, volume, is_harsh })
+  }
+}
