@@ -100,3 +100,29 @@ test "the ending graphs each pig's own lessons, and leaves out what it can't hea
   expect tab.count(css("#mind-admiral .curve.sound-kettle")) == 0
   expect tab.count(css("#mind-admiral .deaf")) == 1 and tab.count(css("#mind-biscuit .deaf")) == 2
 }
+
+test "on a phone, the fullest night fits, and a finger works the button" {
+  set_time_limit(120s)
+  tab = test_tabs.open_blank_tab()
+  tab.add_touch_screen()
+  tab.resize(360, 740)
+  tab.visit("/")
+  tab.tap("Night 6: Full House, 0 stars")
+  tab.tap("Begin the evening")
+  button = tab.bounding_box(helpers.hold_button)
+  expect not tab.overflows_horizontally(css("html")) and button.y + button.height <= 740.0
+  tab.finger_down(helpers.hold_button, 20.0, 20.0)
+
+  // A finger that slides off the button is still holding it.
+  tab.finger_move(css(".clock"), 5.0, 5.0)
+  wait(1s)
+  tab.finger_up()
+  expect tab.texts(css(".lettuce b")) == ["10 of 14"] and tab.count(css(".fridge.open")) == 0
+}
+
+test "random clicking doesn't break the page" {
+  set_time_limit(120s)
+  tab = begin()
+  tab.set_frame_rate(4)
+  tab.run_random_steps(60)
+}

@@ -6,3 +6,8 @@ h2 { margin: 0 0 0.4rem; color: var(--ink); font: 700 1.1rem var(--font-heading)
 ul { display: grid; gap: 0.45rem; margin: 0 0 0.6rem; padding: 0; list-style: none }
 li { margin: 0 }
 b { color: var(--ink) }
+
+@media (max-width: 34rem) {
+  .coach { min-height: 2.8em; font-size: 1.05rem }
+  .coach:empty { display: none }
+}

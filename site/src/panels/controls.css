@@ -26,13 +26,13 @@
 .hold small { color: inherit }
 .hold.held { translate: 0 4px; box-shadow: 0 1px 0 #5f8794 }
 
-.gauge { display: grid; gap: 0.35rem }
-.gauge p { display: flex; justify-content: space-between; margin: 0; font-size: 0.9rem }
+.gauge { display: grid; grid-template-columns: minmax(0, 1fr); gap: 0.35rem; min-width: 0 }
+.gauge p { display: flex; flex-wrap: wrap; column-gap: 0.5rem; justify-content: space-between; margin: 0; font-size: 0.9rem }
 .gauge p span { color: var(--dim) }
 
 .leaves { display: flex; height: 1.1rem; color: var(--lettuce) }
 .leaves span { display: flex; flex: 0 1 1.4rem; min-width: 0 }
-.leaves :global(svg) { flex: none; width: 1.1rem; height: 1.1rem }
+.leaves :global(svg) { width: 1.1rem; max-width: 100%; height: 1.1rem }
 .leaves .gone { color: var(--line) }
 
 /* The notch marks the half that a star depends on. */
@@ -42,3 +42,27 @@
 .restless .fill { background: var(--alarm) }
 
 .hold[aria-disabled="true"] { opacity: 0.4; cursor: default }
+
+@media (max-width: 56rem) and (orientation: portrait), (max-width: 40rem) {
+  .controls {
+    position: sticky;
+    bottom: 0;
+    z-index: 1;
+    order: 1;
+    grid-template-columns: 1fr 1fr;
+    gap: 0.6rem 1rem;
+    margin-inline: -0.6rem;
+    padding: 0.5rem 0.9rem 1rem;
+    background: var(--panel);
+    box-shadow: 0 -0.4rem 1rem #0007;
+  }
+
+  .hold { grid-area: 2 / 1 / 3 / 3 }
+}
+
+@media (max-height: 30rem) {
+  .controls { gap: 0.6rem }
+  .hold { padding: 0.35rem }
+  .hold strong { font-size: 1.05rem }
+  .hold small, .gauge p { font-size: 0.7rem }
+}

@@ -2,6 +2,7 @@
 import icons { Icon }
 import ../game
 import ../rules/night { Night, raid_ticks, toss_ticks }
+import ../rules/time { midnight }
 
 pub view Controls() {
   <div class="controls">
@@ -27,7 +28,9 @@ view HoldButton() {
     on.keydown.enter={if not event.repeat { game.grab(:key(event.key)) }}
     on.contextmenu.prevent={}
   >
-    <strong>"Open the fridge"</strong>
+    <strong>
+      if game.night.tick < midnight { "Open the fridge" } else { "Raid the fridge" }
+    </strong>
     <small>{hold_caption(game.night)}</small>
   </button>
 }

@@ -69,3 +69,24 @@ hgroup p { color: var(--dim); font-size: 0.75rem; line-height: 1.2 }
 }
 
 .column p :global(svg) { width: 1rem; height: 1rem }
+
+/* A sound is named beside its icon wherever there's room. */
+.column { container-type: inline-size }
+.name { display: flex; gap: 0.2rem; align-items: center }
+.name span { display: none }
+@container (min-width: 4.4rem) { .name span { display: inline } }
+
+@media (max-width: 56rem) and (orientation: portrait), (max-width: 40rem) {
+  .minds, .minds:has(.mind:nth-of-type(4)) { --well-height: 3.6rem }
+  .minds { grid-template-columns: repeat(auto-fit, minmax(10.25rem, 1fr)) }
+}
+
+@media (max-width: 34rem) {
+  .mind { grid-template-columns: minmax(0, 1fr); padding-inline: 0.3rem }
+  .who { gap: 0.3rem }
+  .mind:not(:only-of-type) .who > svg { display: none }
+  hgroup p { font-size: 0.65rem }
+  .verdict { padding-inline: 0.4rem; font-size: 0.65rem }
+  .chart { gap: 0.15rem }
+  .column p { font-size: 0.62rem }
+}

@@ -32,7 +32,11 @@ view Mind(pig: Pig, sounds: List<Sound>) {
         <h2>{pig.character.label}</h2>
         <p>"Squeals over {@threshold}"</p>
       </hgroup>
-      <span class="verdict" class.fooled={pig.is_fooled()}>
+      <span
+        class="verdict"
+        class.fooled={pig.is_fooled()}
+        data-tip="Whether the fridge alone is under the line"
+      >
         if pig.is_fooled() { "Fooled" } else { "Onto you" }
       </span>
     </div>
@@ -52,7 +56,10 @@ view Belief(pig: Pig, sound: Sound) {
       }
     </div>
     <p data-tip={sound.label}>
-      <SoundIcon sound={sound} role="img" aria-label={sound.label}/>
+      <span class="name">
+        <SoundIcon sound={sound} role="img" aria-label={sound.label}/>
+        <span aria-hidden="true">{sound.label}</span>
+      </span>
       if pig.character.can_hear(sound) {
         <b>{pig.expectation(sound)}</b>
       } else {

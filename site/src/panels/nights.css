@@ -17,3 +17,5 @@ button:hover { color: var(--ink) }
 button[aria-current="step"] { box-shadow: inset 0 0 0 2px #bfe6ec; color: var(--ink) }
 .pips { color: var(--line); font-size: 0.65rem }
 .lit { color: #ffc93c }
+
+@media (max-width: 34rem) { nav { flex-basis: 100% } }

@@ -33,3 +33,11 @@ ol { margin: 0; padding: 0; list-style: none }
 .hand, .raid-span { position: absolute; inset-block: 0; pointer-events: none }
 .hand { width: 3px; margin-left: -1px; background: #fff; box-shadow: 0 0 8px #fff }
 .raid-span { border: 2px dashed #8fe0f5; border-radius: 0.3rem; background: #8fe0f530 }
+
+@media (max-width: 34rem) {
+  .timeline { flex-wrap: wrap; gap: 0.1rem }
+  .clock { flex: 1 }
+  .strip { order: 1; flex-basis: 100%; height: 2.3rem }
+  .marker { padding-left: 0.15rem }
+  .marker :global(svg) { width: 1rem; height: 1rem }
+}

@@ -35,7 +35,7 @@ pub table tip(level: Level) -> Str {
   :gap        => "Both of them hear the footsteps. At midnight, wait for the cuckoo to fade."
   :both_ends  => "The Admiral is a slow learner, so feed after nearly every noise, and fit the taps between."
   :old_habits => "Feed after the door only once the cuckoo has faded, and let the cuckoo disappoint them."
-  :full_house => "One feed can follow both the kettle and the door, and so teach all four."
+  :full_house => "One feed can follow both the kettle and the door, and so teach all four. Then raid while the house is quiet."
 }
 
 pub fn Level.setup(self) -> Setup {
@@ -91,7 +91,7 @@ fn at(minute: schedule.Minute, sound: Sound) -> Noise { Noise { minute, sound } 
 
 pub table Star | label: Str {
   snack        | "Get the snack"
-  sound_asleep | "Keep the baby’s meter under half all night"
+  sound_asleep | "Keep the baby’s meter under half"
   spare_leaf   | "Have a leaf left over"
 }
 

@@ -4,13 +4,13 @@
 pub data Place { x: Int, y: Int }
 
 // `linger` is how many ticks a sound stays in the ears of a pig that heard it.
-pub table Sound | label: Str  | x: Int | y: Int | reach: Int | linger: Int {
-  fridge        | "Fridge"    | 262    | 410    | 600        | 30
-  kettle        | "Kettle"    | 85     | 405    | 525        | 60
-  steps         | "Footsteps" | 850    | 235    | 430        | 60
-  door          | "Door"      | 1020   | 430    | 420        | 60
-  cuckoo        | "Cuckoo"    | 605    | 320    | 330        | 60
-  pipes         | "Pipes"     | 190    | 190    | 600        | 60
+pub table Sound | label: Str | x: Int | y: Int | reach: Int | linger: Int {
+  fridge        | "Fridge"   | 262    | 410    | 600        | 30
+  kettle        | "Kettle"   | 85     | 405    | 525        | 60
+  steps         | "Steps"    | 850    | 235    | 430        | 60
+  door          | "Door"     | 1020   | 430    | 420        | 60
+  cuckoo        | "Cuckoo"   | 605    | 320    | 330        | 60
+  pipes         | "Pipes"    | 190    | 190    | 600        | 60
 }
 
 pub const sound_count = Sound.all.size

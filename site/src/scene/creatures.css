@@ -33,7 +33,7 @@
 .sleeper { transform-origin: 0 24px; animation: breathe 3.4s ease-in-out infinite }
 .restless .sleeper { animation: toss-and-turn 0.7s ease-in-out infinite }
 .awake .sleeper { animation: bounce 0.25s ease-in-out infinite }
-.snore { fill: #d9dcff; font: italic 700 22px var(--font-heading) }
+.snore { fill: #d9dcff; text-anchor: middle; font: italic 700 22px var(--font-heading) }
 .awake .snore { fill: var(--alarm); font-size: 32px }
 
 @keyframes breathe { 50% { scale: 1 1.04 } }

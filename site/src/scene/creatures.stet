@@ -86,7 +86,7 @@ pub view Cot(baby: Baby) {
       class="rails"
       d="M-76 54V-18M76 54V-8M-76 40H76M-76 22H76M-51 22v18M-25 22v18M0 22v18M25 22v18M51 22v18"
     />
-    <text class="snore" x="0" y="-30">
+    <text class="snore" x="10" y="-40">
       if baby.is_awake() { "WAAAH!" } else if @is_restless { "mmh…" } else { "z z Z" }
     </text>
   </g>

@@ -48,7 +48,7 @@ view FlyingLeaf(character: Character) {
 
   <path
     class="flying-leaf"
-    d="M-16 0q2 -16 16 -11q14 -5 16 11q-2 14 -16 10q-14 4 -16 -10h24"
+    d="M-18 0q4 -9 10 -8q2 -9 10 -5q7 -4 10 3q9 3 5 10q4 7 -5 10q-3 7 -10 3q-8 4 -10 -5q-6 1 -10 -8h28M-4 0l8 -7M-4 0l8 7"
     transform="translate({@x} {@y}) rotate({@flown * 360.0})"
   />
 }
