@@ -54,6 +54,14 @@ pub fn Night.sounds(self) -> List<Sound> {
 // After midnight, this begins the raid.
 pub fn Night.open_fridge(edit self) {
   claim have_same_lessons(@pigs, old @pigs) and @leaves_left == old @leaves_left
+  claim every i, pig in @pigs {
+    every sound: Sound {
+      sound == :fridge or pig.echo(sound) == old @pigs[i].echo(sound)
+    }
+  }
+
+  claim (@stage == :over(:snack)) == (old @stage == :over(:snack))
+  claim if @stage == :raiding and old @stage == :raiding { @held == old @held }
   claim if @stage == :raiding and old @stage != :raiding { old @stage == :lurking and @held == 0 }
 
   if @is_over() or @held is not none { return }
@@ -92,6 +100,9 @@ pub fn Night.advance(edit self) {
   claim if old @is_over() { identical(self, old self) }
   claim @leaves_left
     == old @leaves_left - if old @will_toss() { min(old @leaves_left, @pigs.size) } else { 0 }
+
+  // A hold that has tossed once has gone past the tick that tosses.
+  claim if old @will_toss() { not @will_toss() and (@held else toss_ticks) == toss_ticks }
   claim every i, pig in @pigs { has_learned_fairly(old @pigs[i], pig) }
 
   // A sound enters a pig's ears when it's made within earshot, and at no other time.
