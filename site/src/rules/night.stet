@@ -33,6 +33,14 @@ pub type Night {
   }
   claim if @stage == :over(:snack) { @held == raid_ticks and not @baby.is_awake() }
   claim if @stage == :raiding { (@held else raid_ticks) < raid_ticks }
+  // A raid is never silent for want of being heard. It's in every pig's ears from start to end.
+  claim if @stage is :raiding | :over(:snack) {
+    every pig in @pigs { pig.echo(:fridge) > 0 }
+  }
+  // So nobody gets the snack past a pig that still trusts the fridge.
+  claim if @stage == :over(:snack) {
+    every pig in @pigs { pig.expectation(:fridge) <= pig.character.threshold }
+  }
 
 pub fn Night.new(setup: Setup) -> Night {
   Night {
@@ -44,7 +52,11 @@ pub fn Night.new(setup: Setup) -> Night {
   }
 }
 
-pub fn Night.is_over(self) -> Bool { @stage is :over(_) }
+pub fn Night.is_over(self) -> Bool {
+  claim result == (@stage is not :evening | :lurking | :raiding)
+
+  @stage is :over(_)
+}
 
 // The fridge, and each sound that's on tonight's schedule.
 pub fn Night.sounds(self) -> List<Sound> {
@@ -54,9 +66,14 @@ pub fn Night.sounds(self) -> List<Sound> {
 // After midnight, this begins the raid.
 pub fn Night.open_fridge(edit self) {
   claim have_same_lessons(@pigs, old @pigs) and @leaves_left == old @leaves_left
+
+  // Opening the door puts its sound, and no other, in every pig's ears.
+  spec opens = old @stage is not :over(_) and old @held is none
+  claim if not opens { identical(self, old self) }
   claim every i, pig in @pigs {
     every sound: Sound {
-      sound == :fridge or pig.echo(sound) == old @pigs[i].echo(sound)
+      pig.echo(sound)
+        == if opens and sound == :fridge { sound.linger } else { old @pigs[i].echo(sound) }
     }
   }
 
@@ -88,6 +105,12 @@ pub fn Night.shut_fridge(edit self) {
 
 // Whether the coming tick makes this sound. The fridge rattles for as long as it's being raided.
 pub fn Night.will_sound(self, sound: Sound) -> Bool {
+  claim if sound == :fridge and @stage == :raiding {
+    result
+  } else {
+    result == schedule.is_due(@schedule, sound, @tick + 1)
+  }
+
   schedule.is_made(@schedule, sound, @tick + 1) or (sound == :fridge and @stage == :raiding)
 }
 

@@ -64,6 +64,9 @@ pub fn Pig.is_squealing(self) -> Bool {
     == (Sound.all.filter(sound => @is_hearing(sound)).sum(sound => @expectation(sound))
       > @character.threshold)
 
+  // No other sound can drown out a fridge that it trusts.
+  claim if @echo(:fridge) > 0 and @expectation(:fridge) > @character.threshold { result }
+
   @excitement() > @character.threshold
 }
 

@@ -18,7 +18,17 @@ pub fn Noise.is_made_at(self, tick: Size) -> Bool {
 }
 
 pub fn is_made(schedule: [Noise], sound: Sound, tick: Size) -> Bool {
+  claim result == is_due(schedule, sound, tick)
+
   schedule.any(noise => noise.sound == sound and noise.is_made_at(tick))
+}
+
+// A sound is due as the clock turns to one of its minutes. From midnight, only two still are.
+pub spec fn is_due(schedule: [Noise], sound: Sound, tick: Int) -> Bool {
+  minute = tick / ticks_per_minute % 60
+  tick % ticks_per_minute == 0
+    and (tick < midnight or sound == :cuckoo or sound == :pipes)
+    and any noise in schedule { noise.sound == sound and noise.minute == minute }
 }
 
 test "a noise comes round every hour, and only the house's own go on after midnight" {

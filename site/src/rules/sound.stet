@@ -13,6 +13,8 @@ pub table Sound | label: Str | x: Int | y: Int | reach: Int | linger: Int {
   pipes         | "Pipes"    | 190    | 190    | 600        | 60
 }
 
+claim every sound: Sound { sound.linger > 0 }
+
 pub const sound_count = Sound.all.size
 
 pub fn Sound.reaches(self, place: Place) -> Bool {
