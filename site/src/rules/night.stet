@@ -1,6 +1,6 @@
 // One night: an evening of lessons, and then the raid.
 import ./baby { Baby, Depth }
-import ./pig { Pig, has_learned_fairly }
+import ./pig { Pig, has_learned_exactly, has_learned_fairly }
 import ./schedule { Noise }
 import ./sound { Sound }
 import ./time { last_chance, midnight, ticks_per_second }
@@ -127,15 +127,21 @@ pub fn Night.advance(edit self) {
   // A hold that has tossed once has gone past the tick that tosses.
   claim if old @will_toss() { not @will_toss() and (@held else toss_ticks) == toss_ticks }
   claim every i, pig in @pigs { has_learned_fairly(old @pigs[i], pig) }
+  claim if not old @is_over() {
+    every i, pig in @pigs { has_learned_exactly(old @pigs[i], pig) }
+  }
 
-  // A sound enters a pig's ears when it's made within earshot, and at no other time.
+  // A sound enters a pig's ears when it's made within earshot, and at no other time. It stays
+  // until it has died away, or the pig eats.
   claim if not old @is_over() {
     every i, pig in @pigs {
       every sound: Sound {
         if old @will_sound(sound) and pig.character.can_hear(sound) {
           pig.echo(sound) == sound.linger
+        } else if pig.leaves_eaten > old @pigs[i].leaves_eaten {
+          pig.echo(sound) == 0
         } else {
-          pig.echo(sound) <= max(old @pigs[i].echo(sound) - 1, 0)
+          pig.echo(sound) == max(old @pigs[i].echo(sound) - 1, 0)
         }
       }
     }

@@ -50,7 +50,11 @@ pub fn Pig.expectation(self, sound: Sound) -> Percent { @expectations[Int(sound)
 
 pub fn Pig.echo(self, sound: Sound) -> Size { @echoes[Int(sound)] }
 
-pub fn Pig.is_hearing(self, sound: Sound) -> Bool { @echo(sound) > 0 }
+pub fn Pig.is_hearing(self, sound: Sound) -> Bool {
+  claim result == (@echo(sound) != 0)
+
+  @echo(sound) > 0
+}
 
 pub fn Pig.is_hearing_anything(self) -> Bool { Sound.all.any(sound => @is_hearing(sound)) }
 
@@ -90,11 +94,8 @@ pub fn Pig.hear(edit self, sound: Sound) {
 // A leaf strengthens every sound that's still in the pig's ears, and puts them out of its mind.
 pub fn Pig.eat(edit self) {
   claim @character == old @character and @leaves_eaten == old @leaves_eaten + 1
-  claim every sound: Sound {
-    before = old @expectation(sound)
-    gain = if old @is_hearing(sound) { lesson(100 - before, @character.quickness) } else { 0 }
-    @expectation(sound) == before + gain and not @is_hearing(sound)
-  }
+  claim has_learned_from_leaf(old self, self)
+  claim every sound: Sound { @echo(sound) == 0 }
 
   for sound in Sound.all {
     if not @is_hearing(sound) { continue }
@@ -109,12 +110,7 @@ pub fn Pig.eat(edit self) {
 pub fn Pig.wait(edit self) {
   claim @character == old @character and @leaves_eaten == old @leaves_eaten
   claim every sound: Sound { @echo(sound) == max(old @echo(sound) - 1, 0) }
-  claim every sound: Sound {
-    before = old @expectation(sound)
-    full_loss = if old @echo(sound) == 1 { lesson(before, @character.quickness) } else { 0 }
-    loss = before - @expectation(sound)
-    0 <= loss <= full_loss and (loss == full_loss or @spare_hope() == 0)
-  }
+  claim has_learned_from_waiting(old self, self)
 
   for sound in Sound.all { @fade(sound) }
 }
@@ -122,6 +118,7 @@ pub fn Pig.wait(edit self) {
 // A leaf lands before the tick's new sounds are made, so only earlier ones get the credit for it.
 pub fn Pig.live_through_tick(edit self, sounds: [Sound], gets_leaf: Bool) {
   claim has_learned_fairly(old self, self)
+  claim has_learned_exactly(old self, self)
   claim @leaves_eaten == old @leaves_eaten + if gets_leaf { 1 } else { 0 }
   claim every sound: Sound {
     fading = if gets_leaf { 0 } else { max(old @echo(sound) - 1, 0) }
@@ -161,5 +158,42 @@ pub spec fn has_learned_fairly(before: Pig, after: Pig) -> Bool {
     change = after.expectation(sound) - before.expectation(sound)
     (change <= 0 or (before.is_hearing(sound) and leaves == 1))
       and (change >= 0 or (before.echo(sound) == 1 and leaves == 0))
+  }
+}
+
+// Every lesson that a tick owes the pig is given, at its full size.
+pub spec fn has_learned_exactly(before: Pig, after: Pig) -> Bool {
+  if after.leaves_eaten > before.leaves_eaten {
+    has_learned_from_leaf(before, after)
+  } else {
+    has_learned_from_waiting(before, after)
+  }
+}
+
+spec fn has_learned_from_leaf(before: Pig, after: Pig) -> Bool {
+  every sound: Sound {
+    expected = before.expectation(sound)
+    gain = if before.echo(sound) > 0 {
+      lesson(100 - expected, before.character.quickness)
+    } else {
+      0
+    }
+
+    after.expectation(sound) == expected + gain
+  }
+}
+
+// A loss is cut short only if it leaves the pig with the least hope that it can live with.
+spec fn has_learned_from_waiting(before: Pig, after: Pig) -> Bool {
+  every sound: Sound {
+    expected = before.expectation(sound)
+    full_loss = if before.echo(sound) == 1 {
+      lesson(expected, before.character.quickness)
+    } else {
+      0
+    }
+
+    loss = expected - after.expectation(sound)
+    0 <= loss <= full_loss and (loss == full_loss or after.expectations.sum() == least_hope)
   }
 }
