@@ -1,6 +1,6 @@
 // One night: an evening of lessons, and then the raid.
 import ./baby { Baby, Depth }
-import ./pig { Pig, has_learned_exactly, has_learned_fairly }
+import ./pig { Pig, has_learned_exactly, has_learned_fairly, is_nearer_fridge }
 import ./schedule { Noise }
 import ./sound { Sound }
 import ./time { last_chance, midnight, ticks_per_second }
@@ -27,6 +27,10 @@ pub type Night {
 }
   // Every leaf is in the fridge or in exactly one pig.
   claim @leaves_left + @pigs.sum(pig => pig.leaves_eaten) == @leaves_bought
+  // The pigs are in their order along the run, so the first is the nearest to the fridge.
+  claim every i, pig in @pigs {
+    every earlier in 0..i { @pigs[earlier].character.x <= pig.character.x }
+  }
   // No raid goes on through a squeal, and none is won over one or with the baby awake.
   claim if @stage is :raiding | :over(:snack) {
     every pig in @pigs { not pig.is_squealing() }
@@ -43,9 +47,12 @@ pub type Night {
   }
 
 pub fn Night.new(setup: Setup) -> Night {
+  claim is_permutation(result.pigs, setup.pigs)
+  claim result.schedule == setup.schedule and result.leaves_left == setup.leaves
+
   Night {
     schedule: setup.schedule,
-    pigs: setup.pigs,
+    pigs: setup.pigs.sorted_by(pig => pig.character.x),
     baby: Baby(setup.sleep_depth),
     leaves_bought: setup.leaves + setup.pigs.sum(pig => pig.leaves_eaten),
     leaves_left: setup.leaves,
@@ -123,6 +130,16 @@ pub fn Night.advance(edit self) {
   claim if old @is_over() { identical(self, old self) }
   claim @leaves_left
     == old @leaves_left - if old @will_toss() { min(old @leaves_left, @pigs.size) } else { 0 }
+
+  // No pig goes without while one that's farther from the fridge eats.
+  claim every i, pig in @pigs {
+    every j, other in @pigs {
+      if is_nearer_fridge(pig.character, other.character)
+          and other.leaves_eaten > old @pigs[j].leaves_eaten {
+        pig.leaves_eaten > old @pigs[i].leaves_eaten
+      }
+    }
+  }
 
   // A hold that has tossed once has gone past the tick that tosses.
   claim if old @will_toss() { not @will_toss() and (@held else toss_ticks) == toss_ticks }

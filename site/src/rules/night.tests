@@ -60,6 +60,13 @@ test "the last leaf goes to the nearest pig, and then tossing stops" {
   expect night.leaves_left == 0 and eaten(night) == [1, 0]
 }
 
+test "the last leaves go to the nearest pigs, in whatever order the setup lists them" {
+  var night = night_with([Pig(:admiral), Pig(:mabel), Pig(:pickle), Pig(:biscuit)], leaves: 2)
+  hold(edit night, 16)
+  expect night.pigs.filter(pig => pig.leaves_eaten > 0).map(pig => pig.character)
+    == [:biscuit, :mabel]
+}
+
 test "opening a fridge that's already open doesn't restart the hold" {
   var night = night_with([Pig(:biscuit)])
   night.open_fridge()

@@ -20,6 +20,15 @@ pub fn Character.can_hear(self, sound: Sound) -> Bool { sound.reaches(@place()) 
 
 claim every character: Character { character.can_hear(:fridge) }
 
+pub spec fn is_nearer_fridge(one: Character, other: Character) -> Bool {
+  Sound.fridge.squared_distance(one.place()) < Sound.fridge.squared_distance(other.place())
+}
+
+// The run leads away from the fridge.
+claim every one: Character {
+  every other: Character { is_nearer_fridge(one, other) == (one.x < other.x) }
+}
+
 // A guinea pig is certain that something means lettuce, so its expectations add up to at least
 // this.
 pub const least_hope = 100

@@ -17,10 +17,12 @@ claim every sound: Sound { sound.linger > 0 }
 
 pub const sound_count = Sound.all.size
 
-pub fn Sound.reaches(self, place: Place) -> Bool {
+pub fn Sound.squared_distance(self, place: Place) -> Int {
   (across, down) = (place.x - @x, place.y - @y)
-  across * across + down * down <= @reach * @reach
+  across * across + down * down
 }
+
+pub fn Sound.reaches(self, place: Place) -> Bool { @squared_distance(place) <= @reach * @reach }
 
 // The people go to bed, but the house itself never does.
 pub fn Sound.goes_on_at_midnight(self) -> Bool { self is :cuckoo | :pipes }
