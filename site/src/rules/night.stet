@@ -9,6 +9,8 @@ import ./time { last_chance, midnight, ticks_per_second }
 pub const toss_ticks = 16
 pub const raid_ticks = 6 * ticks_per_second
 
+claim toss_ticks * 1000 == 800 * ticks_per_second and raid_ticks * 1000 == 6000 * ticks_per_second
+
 pub data Setup { pigs: List<Pig>, schedule: List<Noise>, leaves: Size, sleep_depth: Depth }
 
 pub type Ending = snack | baby_woke | squealed | let_go | dozed_off
@@ -49,6 +51,7 @@ pub type Night {
 pub fn Night.new(setup: Setup) -> Night {
   claim is_permutation(result.pigs, setup.pigs)
   claim result.schedule == setup.schedule and result.leaves_left == setup.leaves
+  claim result.tick == 0 and result.stage == :evening and result.held is none
 
   Night {
     schedule: setup.schedule,
@@ -73,10 +76,11 @@ pub fn Night.sounds(self) -> List<Sound> {
 // After midnight, this begins the raid.
 pub fn Night.open_fridge(edit self) {
   claim have_same_lessons(@pigs, old @pigs) and @leaves_left == old @leaves_left
+  claim @schedule == old @schedule and @tick == old @tick
 
-  // Opening the door puts its sound, and no other, in every pig's ears.
+  // Opening the door begins a hold, and puts its sound, and no other, in every pig's ears.
   spec opens = old @stage is not :over(_) and old @held is none
-  claim if not opens { identical(self, old self) }
+  claim if opens { @held == 0 } else { identical(self, old self) }
   claim every i, pig in @pigs {
     every sound: Sound {
       pig.echo(sound)
@@ -102,7 +106,8 @@ pub fn Night.open_fridge(edit self) {
 
 // There's only one raid, so letting go of it ends the night.
 pub fn Night.shut_fridge(edit self) {
-  claim @pigs == old @pigs and @leaves_left == old @leaves_left
+  claim identical(self, Night { ..old self, stage: @stage, held: @held })
+  claim if old @is_over() { identical(self, old self) } else { @held is none }
   claim @stage == if old @stage == :raiding { Stage.over(:let_go) } else { old @stage }
 
   if @is_over() { return }
@@ -122,14 +127,34 @@ pub fn Night.will_sound(self, sound: Sound) -> Bool {
 }
 
 // Whether the coming tick completes a long hold. Both hands are busy in a raid, so that never does.
-pub fn Night.will_toss(self) -> Bool { @stage == :evening and @held == toss_ticks - 1 }
+pub fn Night.will_toss(self) -> Bool {
+  claim result == (@stage == :evening and (@held else 0) + 1 == toss_ticks)
+
+  @stage == :evening and @held == toss_ticks - 1
+}
 
 // One tick goes by.
 pub fn Night.advance(edit self) {
   claim @pigs.size == old @pigs.size
+  claim @schedule == old @schedule and @leaves_bought == old @leaves_bought
   claim if old @is_over() { identical(self, old self) }
   claim @leaves_left
     == old @leaves_left - if old @will_toss() { min(old @leaves_left, @pigs.size) } else { 0 }
+
+  // A shut door, a tap and a raid never cost a leaf, or feed a pig.
+  claim if old @stage != :evening or (old @held else 0) + 1 < toss_ticks {
+    @leaves_left == old @leaves_left
+      and every i, pig in @pigs { pig.leaves_eaten == old @pigs[i].leaves_eaten }
+  }
+
+  // The door never opens by itself, and only midnight shuts it.
+  claim if not old @is_over() {
+    if old @held is none or @stage == :lurking {
+      @held is none
+    } else {
+      (@held else 0) == (old @held else 0) + 1
+    }
+  }
 
   // No pig goes without while one that's farther from the fridge eats.
   claim every i, pig in @pigs {
