@@ -33,6 +33,13 @@ pub type Night {
   claim every i, pig in @pigs {
     every earlier in 0..i { @pigs[earlier].character.x <= pig.character.x }
   }
+  // Each stage keeps to its own hours, so every night comes to an end.
+  claim match @stage {
+    :evening => @tick < midnight
+    :lurking => midnight <= @tick < last_chance and @held is none
+    :raiding | :over(:snack) => midnight <= @tick - (@held else 0) < last_chance
+    :over(_) => @tick < last_chance + raid_ticks
+  }
   // No raid goes on through a squeal, and none is won over one or with the baby awake.
   claim if @stage is :raiding | :over(:snack) {
     every pig in @pigs { not pig.is_squealing() }
@@ -91,6 +98,11 @@ pub fn Night.open_fridge(edit self) {
   claim (@stage == :over(:snack)) == (old @stage == :over(:snack))
   claim if @stage == :raiding and old @stage == :raiding { @held == old @held }
   claim if @stage == :raiding and old @stage != :raiding { old @stage == :lurking and @held == 0 }
+  claim if old @stage == :lurking {
+    @stage == if has_squealer(@pigs) { Stage.over(:squealed) } else { Stage.raiding }
+  } else {
+    @stage == old @stage
+  }
 
   if @is_over() or @held is not none { return }
   @held = 0
@@ -117,6 +129,7 @@ pub fn Night.shut_fridge(edit self) {
 
 // Whether the coming tick makes this sound. The fridge rattles for as long as it's being raided.
 pub fn Night.will_sound(self, sound: Sound) -> Bool {
+  claim never panics
   claim if sound == :fridge and @stage == :raiding {
     result
   } else {
@@ -137,7 +150,7 @@ pub fn Night.will_toss(self) -> Bool {
 pub fn Night.advance(edit self) {
   claim @pigs.size == old @pigs.size
   claim @schedule == old @schedule and @leaves_bought == old @leaves_bought
-  claim if old @is_over() { identical(self, old self) }
+  claim if old @is_over() { identical(self, old self) } else { @tick == old @tick + 1 }
   claim @leaves_left
     == old @leaves_left - if old @will_toss() { min(old @leaves_left, @pigs.size) } else { 0 }
 
@@ -194,6 +207,16 @@ pub fn Night.advance(edit self) {
     old @stage == :raiding and (@held else 0) == (old @held else 0) + 1
   }
 
+  // Midnight and each ending come exactly when they're due. A waking baby beats the clock.
+  claim match old @stage {
+    :evening | :lurking if @baby.is_awake() => @stage == :over(:baby_woke)
+    :evening if @tick == midnight => @stage == :lurking
+    :lurking if @tick == last_chance => @stage == :over(:dozed_off)
+    :raiding if has_squealer(@pigs) => @stage == :over(:squealed)
+    :raiding if (old @held else 0) + 1 == raid_ticks => @stage == :over(:snack)
+    else => @stage == old @stage
+  }
+
   if @is_over() { return }
   sounds = Sound.all.filter(sound => @will_sound(sound))
   tossed = if @will_toss() { min(@leaves_left, @pigs.size) } else { 0 }
@@ -226,6 +249,10 @@ fn next_stage(stage: Stage, tick: Size, held: Size?, is_noisy: Bool, is_awake: B
 
 fn sound_out(edit pigs: List<Pig>, sound: Sound) {
   for edit pig in pigs { pig.hear(sound) }
+}
+
+spec fn has_squealer(pigs: [Pig]) -> Bool {
+  any pig in pigs { pig.is_squealing() }
 }
 
 spec fn have_same_lessons(pigs: [Pig], others: [Pig]) -> Bool {

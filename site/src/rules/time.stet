@@ -11,6 +11,8 @@ const first_hour = 9
 pub const midnight = (12 - first_hour) * ticks_per_hour
 pub const last_chance = midnight + ticks_per_hour
 
+claim midnight == 3 * 60 * ticks_per_minute and last_chance == 4 * 60 * ticks_per_minute
+
 pub fn clock_face(tick: Size) -> Text {
   minutes = first_hour * 60 + tick / ticks_per_minute
   hour = (minutes / 60 - 1) % 12 + 1
