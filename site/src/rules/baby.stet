@@ -5,20 +5,30 @@ pub type Depth = Int where 1 <= it <= 10_000
 
 const stir_per_squealer = 2
 
-pub type Baby { depth: Depth, stirring: Size = 0, worst_stirring: Size = 0 }
+pub type Baby {
+  pub readonly depth: Depth,
+  pub readonly stirring: Size = 0,
+  pub readonly worst_stirring: Size = 0,
+}
   claim @stirring <= @worst_stirring <= @depth
 
 pub fn Baby.new(depth: Depth) -> Baby {
   claim not result.is_awake()
+  claim result.depth == depth and result.worst_stirring == 0
 
   Baby { depth }
 }
 
-pub fn Baby.is_awake(self) -> Bool { @stirring == @depth }
+pub fn Baby.is_awake(self) -> Bool {
+  claim result == (@stirring >= @depth)
+
+  @stirring == @depth
+}
 
 // How near the baby is to waking, as a percentage.
 pub fn Baby.unrest(self) -> Int {
   claim 0 <= result <= 100 and (result == 100) == @is_awake()
+  claim (result < 50) == (2 * @stirring < @depth)
 
   @stirring * 100 / @depth
 }
@@ -28,6 +38,7 @@ pub fn Baby.worst_unrest(self) -> Int { @worst_stirring * 100 / @depth }
 // A tick goes by in which this many pigs squeal.
 pub fn Baby.listen(edit self, squealers: Size) {
   claim if squealers == 0 { not @is_awake() }
+  claim has_listened(old self, self, squealers)
 
   if squealers == 0 {
     @stirring = max(@stirring - 1, 0)
@@ -38,10 +49,18 @@ pub fn Baby.listen(edit self, squealers: Size) {
 }
 
 pub fn Baby.wake(edit self) {
-  claim @is_awake()
+  claim @is_awake() and @depth == old @depth
 
   @stirring = @depth
   @worst_stirring = @depth
+}
+
+// In one tick, each squealing pig adds two to the meter, and quiet takes one off.
+pub spec fn has_listened(before: Baby, after: Baby, squealers: Int) -> Bool {
+  change = if squealers > 0 { 2 * squealers } else { -1 }
+  after.depth == before.depth
+    and after.stirring == max(0, min(before.stirring + change, before.depth))
+    and after.worst_stirring == max(before.worst_stirring, after.stirring)
 }
 
 test "squeals add up, and quiet undoes them more slowly" {

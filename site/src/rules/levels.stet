@@ -97,6 +97,14 @@ pub table Star | label: Str {
 
 pub fn stars(night: Night) -> List<Star> {
   claim result.is_empty() == (night.stage != :over(:snack))
+  claim if night.stage == :over(:snack) {
+    result.has(:snack)
+      and result.has(:sound_asleep) == (2 * night.baby.worst_stirring < night.baby.depth)
+      and result.has(:spare_leaf) == (night.pigs.sum(pig => pig.leaves_eaten) < night.leaves_bought)
+  }
+
+  // It's their number that's saved, so none may count twice.
+  claim every star: Star { result.count(earned => earned == star) <= 1 }
 
   if night.stage != :over(:snack) { return [] }
   var earned: List<Star> = [:snack]

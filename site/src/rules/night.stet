@@ -1,5 +1,5 @@
 // One night: an evening of lessons, and then the raid.
-import ./baby { Baby, Depth }
+import ./baby { Baby, Depth, has_listened }
 import ./pig { Pig, has_learned_exactly, has_learned_fairly, is_nearer_fridge }
 import ./schedule { Noise }
 import ./sound { Sound }
@@ -40,6 +40,8 @@ pub type Night {
     :raiding | :over(:snack) => midnight <= @tick - (@held else 0) < last_chance
     :over(_) => @tick < last_chance + raid_ticks
   }
+  // No night goes on with the baby awake, and no ending blames a baby that's asleep.
+  claim @baby.is_awake() == (@stage is :over(:baby_woke | :squealed))
   // No raid goes on through a squeal, and none is won over one or with the baby awake.
   claim if @stage is :raiding | :over(:snack) {
     every pig in @pigs { not pig.is_squealing() }
@@ -59,6 +61,7 @@ pub fn Night.new(setup: Setup) -> Night {
   claim is_permutation(result.pigs, setup.pigs)
   claim result.schedule == setup.schedule and result.leaves_left == setup.leaves
   claim result.tick == 0 and result.stage == :evening and result.held is none
+  claim result.baby == Baby(setup.sleep_depth)
 
   Night {
     schedule: setup.schedule,
@@ -84,6 +87,7 @@ pub fn Night.sounds(self) -> List<Sound> {
 pub fn Night.open_fridge(edit self) {
   claim have_same_lessons(@pigs, old @pigs) and @leaves_left == old @leaves_left
   claim @schedule == old @schedule and @tick == old @tick
+  claim @baby == old @baby or @stage == :over(:squealed)
 
   // Opening the door begins a hold, and puts its sound, and no other, in every pig's ears.
   spec opens = old @stage is not :over(_) and old @held is none
@@ -206,6 +210,13 @@ pub fn Night.advance(edit self) {
   claim if @stage is :raiding | :over(:snack) and not old @is_over() {
     old @stage == :raiding and (@held else 0) == (old @held else 0) + 1
   }
+
+  // The baby hears every pig that squeals, and is disturbed by nothing else.
+  claim if not old @is_over() and @stage != :over(:squealed) {
+    has_listened(old @baby, @baby, @pigs.count(pig => pig.is_squealing()))
+  }
+
+  claim if not old @is_over() { (@baby.stirring > old @baby.stirring) == has_squealer(@pigs) }
 
   // Midnight and each ending come exactly when they're due. A waking baby beats the clock.
   claim match old @stage {
