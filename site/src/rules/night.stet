@@ -50,7 +50,7 @@ pub type Night {
   claim if @stage == :raiding { (@held else raid_ticks) < raid_ticks }
   // A raid is never silent for want of being heard. It's in every pig's ears from start to end.
   claim if @stage is :raiding | :over(:snack) {
-    every pig in @pigs { pig.echo(:fridge) > 0 }
+    every pig in @pigs { pig.echo(:fridge) == Sound.fridge.linger }
   }
   // So nobody gets the snack past a pig that still trusts the fridge.
   claim if @stage == :over(:snack) {
