@@ -44,6 +44,16 @@ pub live is_settled = @night.is_over() and @part_tick >= settling_ticks
 // The time in ticks, for drawings that move smoothly between them.
 pub live now = F64(@night.tick) + @part_tick
 
+// The rules count the ticks that the door is open, and these tie that to the player's hand.
+tested claim if @is_running { (@night.held is none) == @grips.is_empty() }
+
+tested claim if @halt is not none {
+  @grips.is_empty() and (@night.held is none or @is_raid_paused)
+}
+
+// The raid's six seconds are real ones.
+tested claim if @is_hurrying { @night.stage == :evening }
+
 pub fn choose(chosen: Level) {
   @level = chosen
   @night = Night(chosen.setup())
@@ -111,7 +121,7 @@ task keep_time {
   var last_frame = await Window.next_frame()
   loop {
     frame = await Window.next_frame()
-    seconds = min(frame - last_frame, longest_frame_ms) / 1000.0
+    seconds = seconds_played(frame - last_frame)
     speed = if @is_hurrying { hurrying_speed } else { 1.0 }
     @part_tick += seconds * speed * F64(ticks_per_second)
     last_frame = frame
@@ -121,6 +131,10 @@ task keep_time {
     }
   }
 }
+
+fn seconds_played(frame_ms: F64) -> F64 { min(frame_ms, longest_frame_ms) / 1000.0 }
+
+expect seconds_played(125.0) == 0.125 and seconds_played(60_000.0) == 0.25
 
 fn tick() {
   before = copy @night

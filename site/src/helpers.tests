@@ -27,6 +27,8 @@ pub fn card_title(tab: BrowserTab) -> Text { tab.texts(css(".note h2")).join("")
 
 pub fn clock(tab: BrowserTab) -> Text { tab.texts(css(".clock")).join("") }
 
+pub fn is_open(tab: BrowserTab) -> Bool { tab.count(css(".fridge.open")) == 1 }
+
 pub fn hurry_downstairs(tab: BrowserTab) {
   tab.click("Hurry to midnight")
   tab.set_frame_rate(4)

@@ -1,6 +1,6 @@
 // The browser cancels a touch when something interrupts it, such as an incoming call.
 import test_tabs { BrowserTab, css, wait }
-import ./helpers { Silence, begin, card_title, clock, hold_button, ready_to_raid }
+import ./helpers { Silence, begin, card_title, clock, hold_button, is_open, ready_to_raid }
 import ./synth { Synth }
 
 with test_tabs, Synth = Silence {}
@@ -10,8 +10,6 @@ fn touch(tab: BrowserTab, fingers: Int = 1) {
     tab.finger_down(hold_button, F64(finger) * 30.0, 20.0, finger: finger)
   }
 }
-
-fn is_open(tab: BrowserTab) -> Bool { tab.count(css(".fridge.open")) == 1 }
 
 test "a touch that's canceled in the evening shuts the fridge, and the clock runs on" {
   set_time_limit(120s)

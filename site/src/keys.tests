@@ -1,0 +1,115 @@
+// The ways of holding the button, alone and together.
+import test_tabs { css, wait }
+import ./helpers { Silence, begin, card_title, clock, hold_button, is_open, ready_to_raid }
+import ./synth { Synth }
+
+with test_tabs, Synth = Silence {}
+
+test "Enter holds the button too" {
+  tab = begin()
+  tab.key_down("enter")
+  wait(1s)
+  expect is_open(tab)
+  tab.key_up("enter")
+  expect not is_open(tab) and tab.texts(css(".lettuce b")) == ["5 of 6"]
+}
+
+test "a right click doesn't use up the raid" {
+  tab = ready_to_raid()
+  tab.right_click(hold_button)
+  expect tab.texts(css("#hold small")) == ["Hold for six silent seconds"]
+}
+
+test "a key that's still down from dismissing a card doesn't open the fridge" {
+  key = each("space", "enter")
+  tab = begin()
+  tab.key_down("space")
+  tab.press("escape")
+  tab.key_down("enter")
+  tab.key_repeat(key)
+  expect card_title(tab) == "" and tab.is_focused(hold_button) and not is_open(tab)
+}
+
+test "a key that's still down from the raid doesn't dismiss the ending" {
+  tab = ready_to_raid()
+  key = each("space", "enter")
+  tab.key_down(key)
+  wait(9s)
+  tab.key_repeat(key)
+  tab.key_up(key)
+  expect card_title(tab) == "Cake, in perfect silence"
+  tab.press(key)
+  expect card_title(tab) == "Night 2: The Cuckoo"
+}
+
+test "a key that's held into midnight doesn't dismiss its card" {
+  tab = begin()
+  key = each("space", "enter")
+  tab.set_frame_rate(4)
+  wait(71s)
+  tab.key_down(key)
+  wait(2s)
+  tab.key_repeat(key)
+  tab.key_up(key)
+  expect card_title(tab) == "Midnight"
+}
+
+type Input = space | enter | mouse | escape | leave | time
+type KeyInput = Input where it != :mouse
+
+// Twelve short waits are too few to finish the raid, so only letting go can end it.
+type KeyInputs = List<KeyInput> where it.size <= 12
+
+test "a raid is lost only by letting go of the last key" (inputs: KeyInputs) {
+  set_time_limit(120s)
+  raid_with(inputs.map(input => input))
+}
+
+// These aren't generated, since the mouse needs Chromium, where each raid takes seconds.
+test "the mouse and a key can hand a raid over, even across a pause" {
+  set_time_limit(120s)
+  handovers: List<List<Input>> = [
+    [:mouse, :space, :time, :space, :mouse, :time, :mouse, :leave, :mouse, :space, :mouse, :mouse],
+    [:mouse, :escape, :space, :time, :space, :mouse, :time, :escape, :mouse, :space, :mouse],
+  ]
+  raid_with(each(handovers))
+}
+
+// The raid begins with Space down. A key or the mouse goes down if it's up, and up if it's down.
+fn raid_with(inputs: [Input]) {
+  tab = ready_to_raid()
+  tab.hover(hold_button)
+  tab.key_down("space")
+
+  // A pause forgets what's down, so that has to be pressed afresh to grip again.
+  var down: List<Input> = [:space], gripping: List<Input> = [:space]
+  for input in inputs {
+    match input {
+      :space => if down.has(:space) { tab.key_up("space") } else { tab.key_down("space") }
+      :enter => if down.has(:enter) { tab.key_up("enter") } else { tab.key_down("enter") }
+      :mouse => if down.has(:mouse) { tab.pointer_up() } else { tab.pointer_down() }
+      :escape => tab.press("escape")
+      :leave => {
+        tab.hide()
+        tab.show()
+      }
+      :time => wait(300ms)
+    }
+
+    is_lost = gripping == [input]
+    if down.has(input) {
+      down.retain(other => other != input)
+      gripping.retain(other => other != input)
+    } else if input is :space | :enter | :mouse {
+      down.push(input)
+      gripping.push(input)
+    } else if input != :time {
+      gripping.clear()
+    }
+
+    expect tab.texts(css("#hold small"))
+      == [if is_lost { "The night is over" } else { "Don’t let go…" }]
+    if is_lost { return }
+    expect card_title(tab) == if gripping.is_empty() { "Paused" } else { "" }
+  }
+}
