@@ -24,28 +24,57 @@ The first of the six nights has a coach. Any night can be chosen, and the browse
 
 ## The rules
 
-These are proved of the code in site/src/rules, for every setup and every way of playing.
+### Proved
 
+These hold of the code in site/src/rules, for every setup and every way of playing. Time there is
+counted in ticks, at twenty to the second.
+
+- **A pig hears what's made in earshot, and nothing else.** Each noise comes at its minute of every
+  hour, and only the cuckoo and the pipes go on after midnight. A sound stays in a pig's ears until
+  it dies away or the pig eats.
+- **Every pig hears the fridge** when it opens, and all through a raid.
 - **A pig learns only from what it heard.** An expectation rises only when the pig eats a leaf with
-  that sound in its ears, and falls only when the sound dies away with no leaf. A sound that's out
-  of earshot never gets into its ears. What's in earshot, and when the schedule makes each noise,
-  are only tested.
-- **Each lesson has an exact size,** which is the pig's own share of the way to 100 or to 0, except
-  that its expectations never total less than 100. That's proved of one pig's eating and waiting.
-  That a night gives each pig every lesson that's due is only tested.
+  that sound in its ears, and falls only when the sound dies away with no leaf.
+- **Every lesson that's due is given, at its exact size.** That's the pig's own share of the way to
+  100 or to 0, except that its expectations never total less than 100.
 - **A pig squeals exactly when** the sounds in its ears add up to more than its own threshold.
 - **Every leaf is counted once.** It's in the fridge or in one pig. A toss takes one for each pig,
-  or as many as are left, so tossing stops when they run out. How long a hold has to be, and who
-  gets the last leaves, are only tested.
-- **The snack takes a whole raid with no squeal,** and the baby asleep. Letting go ends the raid.
+  or as many as are left, so tossing stops when they run out. The nearest pigs get the last ones.
+- **An evening's hold tosses once,** after 0.8 seconds. A tap or a raid never does, and shutting the
+  door ends the hold.
+- **Squeals stir the baby, and nothing else does.** On each tick, every squealing pig adds two to
+  its meter, or quiet takes one off. A full meter ends the night. In the raid, one squeal fills it.
+- **Midnight comes after three hours,** and you doze off at one if the raid hasn't begun.
+- **The snack is won exactly when** a raid lasts six seconds with no squeal. Letting go ends the
+  raid. Every pig has to be fooled. That's enough if no other noise is in their ears, or falls due.
+- **The stars** are one for the snack, and with it one if the baby's meter never reached half, and
+  one if a leaf is left.
 
-The rest is only tested:
+### Where the proofs stop
 
-- Generated evenings go the same way as in a separate, plainer model of the pigs.
+- They take the tables as given: each pig's place, threshold and quickness, and how long a sound
+  lingers. Which sounds are in a pig's earshot, apart from the fridge, is only tested.
+- If two sounds die away together, and a pig can't afford both losses, the total ends at 100. Which
+  loss is cut short is only tested.
+- Nothing about the page is proved. Turning frames into ticks and presses into holds, drawing the
+  night and saving the stars are only tested.
+- They say nothing of a call that panics. An index or a sum that isn't proved safe is checked at
+  run time.
+
+### Only tested
+
+- Generated nights go the same way as in a separate, plainer model, tick by tick: the pigs, the
+  leaves, the baby's meter, the raid, the ending and the stars. They reach every ending and every
+  set of stars.
 - Each night can be won with three stars, and the coach's advice wins the first.
 - The page's figures, bars, timeline, graphs and endings are read back against known answers.
 - Keys, the mouse and a finger work the button, through a pause, a hidden tab or a change of night.
+  A touch that the browser cancels shuts the door in the evening, and pauses a raid.
+- While the clock runs, the door is open exactly when the button is held, and only the evening can
+  be hurried. The page tests check both after each event.
 - Muting stops the tones, and Chromium plays the noises with no error. Nobody has listened to them.
+
+No test moves the focus to another window, which should pause the game as a hidden tab does.
 
 ## What the brief left open
 
@@ -61,6 +90,7 @@ The rest is only tested:
 | In site/src | |
 |-|-|
 | rules/ | The game, with no vars or views. Begin with pig.stet and night.stet. |
+| rules/holds.stet | Proofs about a whole hold of the button, which the page doesn't call |
 | game.stet | The night that's being played, its clock and the button |
 | scene/, panels/ | The house in SVG, and the HTML around it |
 | speaker.stet, synth.stet | The sounds |
