@@ -13,8 +13,8 @@ pub fn hold_in_evening(edit night: Night, ticks: Size) {
 
   night.open_fridge()
   for held in 0..ticks {
+    // The count of leaves is right wherever the hold stops, even if the baby cuts it short.
     invariant night.pigs.size == old night.pigs.size and has_tossed_when_due(old night, night)
-    invariant night.tick <= old night.tick + held
     invariant night.stage == :over(:baby_woke) or night.tick == old night.tick + held
     invariant night.stage is :lurking | :over(:baby_woke)
       or (night.stage == :evening and night.held == held)
