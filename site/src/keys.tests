@@ -54,6 +54,19 @@ test "a key that's held into midnight doesn't dismiss its card" {
   expect card_title(tab) == "Midnight"
 }
 
+test "tapping Enter into midnight doesn't use up the raid" {
+  tab = begin()
+  tab.set_frame_rate(4)
+  wait(71_500ms)
+  for _ in 0..4 {
+    tab.press("enter")
+    wait(500ms)
+  }
+
+  expect tab.texts(css("#hold small")) == ["Hold for six silent seconds"]
+  expect card_title(tab) == "Midnight"
+}
+
 type Input = space | enter | mouse | escape | leave | time
 type KeyInput = Input where it != :mouse
 
