@@ -1,5 +1,5 @@
 // The ways of holding the button, alone and together.
-import test_tabs { css, wait }
+import test_tabs { becomes_true, css, wait }
 import ./helpers { Silence, begin, card_title, clock, hold_button, is_open, ready_to_raid }
 import ./synth { Synth }
 
@@ -65,6 +65,32 @@ test "tapping Enter into midnight doesn't use up the raid" {
 
   expect tab.texts(css("#hold small")) == ["Hold for six silent seconds"]
   expect card_title(tab) == "Midnight"
+}
+
+test "however a key is tapped into midnight, the card waits until the player is ready" {
+  set_time_limit(120s)
+  (key, down, up) = (each("space", "enter"), each(0s, 400ms, 1500ms), each(0s, 400ms, 900ms))
+  tab = begin()
+  tab.set_frame_rate(4)
+  tab.click("Hurry to midnight")
+  expect becomes_true(10s, () => clock(tab) == "11:52 pm")
+  tab.focus(hold_button)
+  while card_title(tab) == "" {
+    tab.press(key)
+    wait(500ms)
+  }
+
+  for _ in 0..4 {
+    tab.key_down(key)
+    wait(down)
+    tab.key_up(key)
+    wait(up)
+    expect card_title(tab) == "Midnight"
+  }
+
+  wait(1100ms)
+  tab.press("enter")
+  expect card_title(tab) == "" and tab.texts(css("#hold small")) == ["Hold for six silent seconds"]
 }
 
 type Input = space | enter | mouse | escape | leave | time
