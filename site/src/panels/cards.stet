@@ -47,19 +47,33 @@ view PauseCard() {
   </Card>
 }
 
+// This card interrupts someone who may be tapping a key, and a tap that got past it would use up
+// the raid. So Space never dismisses it, and Enter does only after a second with no tap.
 view MidnightCard() {
+  var enter_taps = 0
+  var takes_enter = false
+
+  task wait_out_taps {
+    restart on @enter_taps
+
+    @takes_enter = false
+    await sleep(1s)
+    @takes_enter = true
+  }
+
   <Card title="Midnight">
     <p>
       "You get one raid, any time before one o’clock. Hold the fridge open for six seconds, with no lettuce and not a single squeal. The dashed box on the timeline shows what your raid would run into."
     </p>
     <footer>
-      // This card interrupts someone who may be tapping Space, so that key doesn't dismiss it.
       <button
         class="go"
         autofocus
         aria-label="Creep downstairs"
         on.keydown.space.prevent={}
         on.keyup.space.prevent={}
+        on.keydown.enter={if not @takes_enter { event.prevent_default() }}
+        on.keyup.enter={@enter_taps += 1}
         on.click={game.carry_on()}
       >
         "Creep downstairs" <kbd class="wide-only">"Enter"</kbd>
