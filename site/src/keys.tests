@@ -1,5 +1,5 @@
 // The ways of holding the button, alone and together.
-import test_tabs { becomes_true, css, wait }
+import test_tabs { becomes_true, css, role, wait }
 import ./helpers { Silence, begin, card_title, clock, hold_button, is_open, ready_to_raid }
 import ./synth { Synth }
 
@@ -91,6 +91,15 @@ test "however a key is tapped into midnight, the card waits until the player is 
   wait(1100ms)
   tab.press("enter")
   expect card_title(tab) == "" and tab.texts(css("#hold small")) == ["Hold for six silent seconds"]
+}
+
+test "Esc pauses while the Pause button's tooltip is saying so" {
+  tab = begin()
+  tab.hover("Pause")
+  wait(1s)
+  expect tab.has_text(role(:tooltip), "Esc")
+  tab.press("escape")
+  expect card_title(tab) == "Paused"
 }
 
 type Input = space | enter | mouse | escape | leave | time
