@@ -102,6 +102,25 @@ test "Esc pauses while the Pause button's tooltip is saying so" {
   expect card_title(tab) == "Paused"
 }
 
+test "Space and Esc work at the first press, wherever the pointer or the focus rests" {
+  set_time_limit(120s)
+  key = each("space", "escape")
+  tab = begin()
+  if each(false, true) {
+    for _ in 0..each(1, 2, 3) { tab.press("shift+tab") }
+  } else {
+    tab.hover(
+      css(each(".marker:first-of-type", ".verdict", ".sound-kettle p", "[aria-current=step]"))
+    )
+  }
+
+  wait(1s)
+  expect tab.count(role(:tooltip)) == 1
+  tab.key_down(key)
+  expect is_open(tab) == (key == "space") and (card_title(tab) == "Paused") == (key == "escape")
+  expect tab.count(role(:tooltip)) == 0
+}
+
 type Input = space | enter | mouse | escape | leave | time
 type KeyInput = Input where it != :mouse
 
