@@ -1,4 +1,5 @@
 // Quietly to the Fridge: teach the guinea pigs the wrong sound, and then raid the fridge.
+import browser
 import icons { Icon }
 import widgets/tooltips
 import ./game
@@ -43,10 +44,14 @@ view MuteButton() {
 
 // While the clock runs, Space works the fridge wherever the focus is.
 fn press_key(event: KeyEvent) {
-  if event.key == "Escape" { game.pause() }
   if event.key != " " { return }
 
   // A key that's still down when a card appears mustn't press the card's button.
   if game.can_grab or event.repeat { event.prevent_default() }
   if not event.repeat { game.grab(:key(event.key)) }
+}
+
+// A tooltip that's showing keeps Escape from the page's own handlers, so this listens ahead of it.
+task pause_on_escape {
+  window.on_keydown(event => if event.key == "Escape" { game.pause() }, capture: true)
 }
