@@ -155,3 +155,12 @@ test "the pigs go on learning while the clock is hurried, and the button slows i
   wait(2s)
   expect clock(tab) == "10:20 pm"
 }
+
+test "a tap isn't turned into a toss by hurrying in the middle of it" {
+  tab = begin()
+  tab.key_down("space")
+  tab.click("Hurry to midnight")
+  wait(300ms)
+  tab.key_up("space")
+  expect tab.texts(css(".lettuce b")) == ["6 of 6"]
+}
