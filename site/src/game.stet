@@ -51,8 +51,8 @@ tested claim if @halt is not none {
   @grips.is_empty() and (@night.held is none or @is_raid_paused)
 }
 
-// The raid's six seconds are real ones.
-tested claim if @is_hurrying { @night.stage == :evening }
+// A hold is timed in real seconds, and so is the wait for the raid.
+tested claim if @is_hurrying { @night.stage == :evening and @night.held is none }
 
 pub fn choose(chosen: Level) {
   @level = chosen
@@ -73,7 +73,9 @@ pub fn pause() {
 }
 
 // Hurrying only runs the clock faster, so the pigs and the baby still live through every tick.
-pub fn toggle_hurry() { @is_hurrying = @can_hurry and not @is_hurrying }
+pub fn toggle_hurry() {
+  @is_hurrying = @can_hurry and not @is_hurrying
+}
 
 fn stop_clock(reason: Halt) {
   @halt = reason
