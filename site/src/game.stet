@@ -74,7 +74,7 @@ pub fn pause() {
 
 // Hurrying only runs the clock faster, so the pigs and the baby still live through every tick.
 pub fn toggle_hurry() {
-  @is_hurrying = @can_hurry and not @is_hurrying
+  @is_hurrying = @can_hurry and @night.held is none and not @is_hurrying
 }
 
 fn stop_clock(reason: Halt) {
