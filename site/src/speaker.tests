@@ -1,5 +1,6 @@
-import test_tabs { css, wait }
-import ./helpers { Silence, begin, hold }
+import test_tabs { BrowserTab, css, open_tab, wait }
+import ./helpers { Silence, begin, card_title, hold, play_until_midnight }
+import ./rules/levels
 
 test "the fridge and the squeal are heard until the page is muted"
     with test_tabs, Synth = Silence {} {
@@ -13,9 +14,31 @@ test "the fridge and the squeal are heard until the page is muted"
   expect tab.attribute("Mute", "aria-pressed") == "true"
 }
 
+// These lessons leave the pipes, at three minutes past midnight, to tip Mabel over.
+fn third_night_at_midnight() -> BrowserTab {
+  tab = open_tab("/")
+  tab.click("Night 3: Mind the Gap, 0 stars")
+  tab.click("Begin the evening")
+  play_until_midnight(tab, levels.solution(:gap))
+  tab
+}
+
+// A squeal is a tone that rises by an octave, from the pig's own pitch.
+fn count_squeals(tones: [Tone], pitch: Int) -> Int {
+  tones.count(tone => tone.from == pitch and tone.to == 2 * pitch)
+}
+
+test "the squeal that gives the raid away is heard" with test_tabs, Synth = Silence {} {
+  tab = third_night_at_midnight()
+  earlier = Synth.play.calls.size
+  hold(tab, 4s)
+  expect card_title(tab) == "Wheeked!"
+  expect count_squeals(Synth.play.calls[earlier..].map(call => call.args.tone), 1100) == 1
+}
+
 test "the browser's own audio takes every noise of the house" with test_tabs {
   set_time_limit(120s)
-  tab = test_tabs.open_tab("/")
+  tab = open_tab("/")
   tab.set_frame_rate(4)
   tab.click("Night 6: Full House, 0 stars")
   tab.click("Begin the evening")
