@@ -36,6 +36,34 @@ test "the squeal that gives the raid away is heard" with test_tabs, Synth = Sile
   expect count_squeals(Synth.play.calls[earlier..].map(call => call.args.tone), 1100) == 1
 }
 
+// The taps fall before, in and after the noises that these pigs already suspect.
+test "each pig is heard as soon as it's seen to squeal, and never while it's quiet"
+    with test_tabs, Synth = Silence {} {
+  set_time_limit(120s)
+  (night, neighbor, neighbors_pitch) = each(
+    ("Night 3: Mind the Gap, 0 stars", "mabel", 1100),
+    ("Night 5: Old Habits, 0 stars", "admiral", 720),
+  )
+  first_tap = each(0, 31, 52)
+  tab = open_tab("/")
+  tab.set_frame_rate(20)
+  tab.click(night)
+  tab.click("Begin the evening")
+  var were_squealing = [false, false]
+  for step in 0..180 {
+    earlier = Synth.play.calls.size
+    if step % 70 == first_tap { tab.press("space") } else { wait(50ms) }
+    tones = Synth.play.calls[earlier..].map(call => call.args.tone)
+    for i, (name, pitch) in [("pickle", 1300), (neighbor, neighbors_pitch)] {
+      is_squealing = tab.count(css("#mind-{name}.squealing")) == 1
+      is_heard = count_squeals(tones, pitch) > 0
+      if is_squealing and not were_squealing[i] { expect is_heard }
+      if not is_squealing { expect not is_heard }
+      were_squealing[i] = is_squealing
+    }
+  }
+}
+
 test "the browser's own audio takes every noise of the house" with test_tabs {
   set_time_limit(120s)
   tab = open_tab("/")
