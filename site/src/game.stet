@@ -143,7 +143,9 @@ fn tick() {
   @night.advance()
   record(events_between(before, @night))
   if before.stage == :evening and @night.stage == :lurking { stop_clock(:midnight) }
-  if @night.tick % ticks_between_wheeks == 0 { wheek() }
+
+  // A squeal is voiced as it begins, since it may be over, or the night may, before the next round.
+  if has_new_squealer(before, @night) or @night.tick % ticks_between_wheeks == 0 { wheek() }
   finish_if_over()
 }
 
@@ -160,6 +162,14 @@ fn record(events: [Event]) {
     @diary.push(Entry { tick: @night.tick, event })
     if not @is_hurrying { speaker.play_event(event) }
   }
+}
+
+fn has_new_squealer(before: Night, after: Night) -> Bool {
+  for i, pig in after.pigs {
+    if pig.is_squealing() and not before.pigs[i].is_squealing() { return true }
+  }
+
+  false
 }
 
 fn wheek() {
