@@ -1,4 +1,6 @@
+import random
 import ./levels { Level }
+import ./night { raid_ticks }
 
 // Plays the first night as told, by someone who reads the advice only once in so many ticks.
 fn obey(slowness: Int, ignored_ticks: Int) -> Night {
@@ -72,4 +74,88 @@ test "the coach doesn't give up at midnight on a tap that's about to fool him" {
   expect night.stage == :lurking and advise(night) != :hopeless
   run(edit night, 20)
   expect advise(night) == :raid
+}
+
+fn wins_raid(take night: Night) -> Bool {
+  night.open_fridge()
+  run(edit night, raid_ticks)
+  night.stage == :over(:snack)
+}
+
+// Plays on from the advice, to see that it comes true. The baby can always cut that short.
+fn comes_true(advice: Advice, take night: Night) -> Bool {
+  before = copy night
+  pig = before.pigs[0]
+  is_kept = match advice {
+    :feed => {
+      night.open_fridge()
+      run(edit night, toss_ticks)
+      night.pigs[0].expectation(:kettle) > pig.expectation(:kettle)
+    }
+    :peek => {
+      night.open_fridge()
+      night.shut_fridge()
+      run(edit night, 30)
+      before.held is none and night.pigs[0].expectation(:fridge) < pig.expectation(:fridge)
+    }
+    :await_kettle => {
+      while night.stage == :evening and not night.pigs[0].is_hearing(:kettle) { night.advance() }
+      advise(night) == :feed
+    }
+    :let_it_sink_in => {
+      run(edit night, toss_ticks)
+      pig.is_hearing_anything() and night.leaves_left == before.leaves_left
+    }
+    :let_baby_rest => before.baby.stirring > 0 and not pig.is_squealing()
+    :fooled => {
+      while night.stage == :evening { night.advance() }
+      wins_raid(night)
+    }
+    :raid => wins_raid(night)
+    :no_lettuce => {
+      night.open_fridge()
+      night.shut_fridge()
+      run(edit night, 60)
+      before.leaves_left == 0 and not night.pigs[0].is_fooled()
+    }
+    :hopeless => {
+      run(edit night, 60)
+      not wins_raid(night)
+    }
+  }
+
+  is_kept or night.stage == :over(:baby_woke)
+}
+
+// A player obeys for a while, and then holds the button or leaves it alone, whatever they're told.
+fn stray(seed: Int) -> Set<Advice> {
+  var rng = random.new(seed), night = Night(Level.kettle.setup()), heard = Set<Advice>()
+  var checked: (Advice, Bool)? = none
+  while not night.is_over() {
+    whim = rng.below(4)
+    for _ in 0..[rng.below(120), rng.below(300), rng.below(40), 1][whim] {
+      advice = advise(night) else break
+      if checked != (advice, night.held is none) {
+        if not comes_true(advice, night) { panic("{advice.name} is wrong on tick {night.tick}") }
+        checked = (advice, night.held is none)
+        _ = heard.add(advice)
+      }
+
+      presses = whim >= 2 or (whim == 0 and advice is :feed | :peek | :raid)
+      if presses { night.open_fridge() } else { night.shut_fridge() }
+      night.advance()
+    }
+  }
+
+  heard
+}
+
+test "whatever the player has done, what the coach says next comes true" (seed: Int) {
+  _ = stray(seed)
+}
+
+test "straying players get every piece of advice" {
+  set_time_limit(120s)
+  heard = List.filled_by(100, seed => stray(seed))
+  for advice in Advice.all { expect heard.any(given => given.has(advice)) }
 }
