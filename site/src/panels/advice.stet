@@ -7,7 +7,7 @@ pub view Coach() {
   live advice = if game.is_running and not game.is_hurrying { advise(game.night) } else { none }
 
   if game.level == :kettle {
-    <p class="coach" class.urgent={@advice is some(:feed | :peek | :raid)} role="status">
+    <p class="coach" class.urgent={@advice is some(:feed | :let_go | :peek | :raid)} role="status">
       if @advice is some(advice) { {advice.text} }
     </p>
   }

@@ -53,12 +53,12 @@ test "the coach doesn't urge on a hold that has already tossed, or that began to
   var night = first_night_at(start)
   night.open_fridge()
   run(edit night, length)
-  expect night.pigs[0].is_hearing(:kettle) and advise(night) != :feed
+  expect night.pigs[0].is_hearing(:kettle) and advise(night) == :let_go
 }
 
 test "the coach doesn't wait for a kettle once the last one has boiled" {
   expect advise(first_night_at(1295)) == :await_kettle
-  expect advise(first_night_at(1360)) != :await_kettle
+  expect advise(first_night_at(1360)) == :no_kettle
 }
 
 test "the coach doesn't give up at midnight on a tap that's about to fool him" {
@@ -71,7 +71,7 @@ test "the coach doesn't give up at midnight on a tap that's about to fool him" {
   }
 
   run(edit night, 10)
-  expect night.stage == :lurking and advise(night) != :hopeless
+  expect night.stage == :lurking and advise(night) == :let_it_sink_in
   run(edit night, 20)
   expect advise(night) == :raid
 }
@@ -91,6 +91,15 @@ fn comes_true(advice: Advice, take night: Night) -> Bool {
       night.open_fridge()
       run(edit night, toss_ticks)
       night.pigs[0].expectation(:kettle) > pig.expectation(:kettle)
+    }
+    :let_go => {
+      run(edit night, toss_ticks)
+      is_fed = night.leaves_left < before.leaves_left
+      teaches_kettle = is_fed and night.pigs[0].expectation(:kettle) > pig.expectation(:kettle)
+
+      // It may stop a hold that a kettle would have rescued, but not one that he's hearing.
+      before.held is not none
+        and (pig.is_fooled() or not (pig.is_hearing(:kettle) and teaches_kettle))
     }
     :peek => {
       night.open_fridge()
@@ -117,6 +126,10 @@ fn comes_true(advice: Advice, take night: Night) -> Bool {
       night.shut_fridge()
       run(edit night, 60)
       before.leaves_left == 0 and not night.pigs[0].is_fooled()
+    }
+    :no_kettle => {
+      while night.stage == :evening and not night.pigs[0].is_hearing(:kettle) { night.advance() }
+      night.stage == :lurking and not wins_raid(night)
     }
     :hopeless => {
       run(edit night, 60)
