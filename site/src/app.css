@@ -21,6 +21,8 @@ h1 { margin: 0 auto 0 0; font: italic 700 1.6rem var(--font-heading) }
   h1 { font-size: 1.4rem }
   .play { display: contents }
   .stage, .cards { grid-area: auto }
-  .cards { place-items: center; padding: 0.4rem 0 }
+
+  /* If there's no room under the timeline, a card rides up over it to clear the controls. */
+  .cards { position: sticky; bottom: 9rem; place-items: center; padding: 0.4rem 0 }
   .cards:empty { display: none }
 }
