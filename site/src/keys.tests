@@ -1,5 +1,5 @@
 // The ways of holding the button, alone and together.
-import test_tabs { becomes_true, css, role, wait }
+import test_tabs { becomes_true, css, open_tab, role, wait }
 import ./helpers { Silence, begin, card_title, clock, hold_button, is_open, ready_to_raid }
 import ./synth { Synth }
 
@@ -119,6 +119,24 @@ test "Space and Esc work at the first press, wherever the pointer or the focus r
   tab.key_down(key)
   expect is_open(tab) == (key == "space") and (card_title(tab) == "Paused") == (key == "escape")
   expect tab.count(role(:tooltip)) == 0
+}
+
+test "the keyboard can find out what a pig's badge and icons mean" {
+  tab = open_tab("/")
+  tab.click("Night 4: Both Ends, 0 stars")
+  var tips = List<Text>()
+  for _ in 0..5 {
+    tab.press("tab")
+    wait(500ms)
+    tips.extend(tab.texts(role(:tooltip)))
+  }
+
+  expect tips == [
+    "Whether it would keep quiet at the fridge alone",
+    "Fridge",
+    "Kettle",
+    "Steps, out of earshot",
+  ]
 }
 
 type Input = space | enter | mouse | escape | leave | time
