@@ -139,6 +139,13 @@ test "the keyboard can find out what a pig's badge and icons mean" {
   ]
 }
 
+test "on every night, whatever has a tooltip can be reached with Tab" {
+  tab = open_tab("/")
+  tab.click(css("nav button:nth-of-type({each(1..=6)})"))
+  expect tab.count(css("[data-tip]")) > 0
+  expect tab.count(css("[data-tip]:not(button, [tabindex='0'])")) == 0
+}
+
 type Input = space | enter | mouse | escape | leave | time
 type KeyInput = Input where it != :mouse
 
