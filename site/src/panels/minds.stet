@@ -35,7 +35,8 @@ view Mind(pig: Pig, sounds: List<Sound>) {
       <span
         class="verdict"
         class.fooled={pig.is_fooled()}
-        data-tip="Whether the fridge alone is under the line"
+        tabindex="0"
+        data-tip="Whether it would keep quiet at the fridge alone"
       >
         if pig.is_fooled() { "Fooled" } else { "Onto you" }
       </span>
@@ -49,13 +50,15 @@ view Mind(pig: Pig, sounds: List<Sound>) {
 }
 
 view Belief(pig: Pig, sound: Sound) {
+  live note = if pig.character.can_hear(sound) { "" } else { ", out of earshot" }
+
   <div class="column sound-{sound.name}" class.ringing={pig.is_hearing(sound)}>
     <div class="well">
       if pig.character.can_hear(sound) {
         <div class="bar" style.height="{pig.expectation(sound)}%"></div>
       }
     </div>
-    <p data-tip={sound.label}>
+    <p tabindex="0" data-tip="{sound.label}{@note}">
       <span class="name">
         <SoundIcon sound={sound} role="img" aria-label={sound.label}/>
         <span aria-hidden="true">{sound.label}</span>
@@ -63,13 +66,7 @@ view Belief(pig: Pig, sound: Sound) {
       if pig.character.can_hear(sound) {
         <b>{pig.expectation(sound)}</b>
       } else {
-        <Icon
-          class="deaf"
-          name={icons.ear_off}
-          role="img"
-          aria-label="out of earshot"
-          data-tip="Out of earshot"
-        />
+        <Icon class="deaf" name={icons.ear_off} role="img" aria-label="out of earshot"/>
       }
     </p>
   </div>

@@ -56,6 +56,7 @@ view Marker(noise: Noise, is_due: Bool) {
     style.left="{share_of_hour(noise.tick_in_hour())}%"
     style.width="{share_of_hour(noise.sound.linger)}%"
     aria-label={@description}
+    tabindex="0"
     data-tip={@description}
   >
     <SoundIcon sound={noise.sound}/>
