@@ -1,4 +1,4 @@
-import test_tabs { css, open_tab, wait }
+import test_tabs { becomes_true, css, open_tab, wait }
 import ./helpers {
   Silence, begin, card_title, clock, hold, hold_button, hurry_downstairs, ready_to_raid,
 }
@@ -129,6 +129,30 @@ test "a raid that's interrupted by leaving the tab goes on from where it was" {
   hold(tab, 2400ms)
   wait(2s)
   expect card_title(tab) == "Cake, in perfect silence"
+}
+
+// Tabbing back from the page's first control gives the focus to the browser's own window.
+test "moving the focus out of the window pauses a raid, with no word of the key's release" {
+  set_time_limit(120s)
+  tab = ready_to_raid()
+  expect tab.bounding_box(hold_button).width > 0.0  // Only Chromium has a window to leave.
+  tab.key_down("space")
+  wait(2s)
+  tab.focus("Mute")
+  expect card_title(tab) == ""
+  tab.press("shift+tab")
+  expect becomes_true(2s, () => card_title(tab) == "Paused")
+  wait(10s)
+  expect card_title(tab) == "Paused" and tab.count(css(".prize")) == 0
+}
+
+test "a stalled frame costs a quarter of a second at most" {
+  tab = begin()
+  tab.set_frame_rate(1)
+  wait(10s)
+
+  // Ten frames of five ticks make six minutes, where ten real seconds would make 25.
+  expect clock(tab) == "9:06 pm"
 }
 
 test "the fridge stays open until both the key and the pointer have let go" {
