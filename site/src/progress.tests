@@ -45,3 +45,13 @@ test "saved stars that make no sense are ignored" {
   tab.reload()
   expect lit_stars(tab) == expected
 }
+
+// Stars are saved under a night's name in the code, and `stet check` wouldn't notice a new one.
+test "stars that were saved for each of the six nights are still found" {
+  tab = open_tab("/")
+  names = ["kettle", "cuckoo", "gap", "both_ends", "old_habits", "full_house"]
+  number = each(1..=6)
+  tab.store(:local, "progress", "\{\"stars\":\{\"{names[number - 1]}\":2}}")
+  tab.reload()
+  expect lit_stars(tab) == 2 and tab.count(css("nav button:nth-of-type({number}) .lit")) == 2
+}
