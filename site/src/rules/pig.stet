@@ -192,7 +192,8 @@ spec fn has_learned_from_leaf(before: Pig, after: Pig) -> Bool {
   }
 }
 
-// A loss is cut short only if it leaves the pig with the least hope that it can live with.
+// A loss is cut short only if it leaves the pig with the least hope that it can live with. Losses
+// that come together are taken in the order of the sounds, so the fridge's is first.
 spec fn has_learned_from_waiting(before: Pig, after: Pig) -> Bool {
   every sound: Sound {
     expected = before.expectation(sound)
@@ -203,6 +204,13 @@ spec fn has_learned_from_waiting(before: Pig, after: Pig) -> Bool {
     }
 
     loss = expected - after.expectation(sound)
-    0 <= loss <= full_loss and (loss == full_loss or after.expectations.sum() == least_hope)
+    is_spent = after.expectations.sum() == least_hope and keeps_later_sounds(before, after, sound)
+    0 <= loss <= full_loss and (loss == full_loss or is_spent)
+  }
+}
+
+spec fn keeps_later_sounds(before: Pig, after: Pig, sound: Sound) -> Bool {
+  every other: Sound {
+    Int(other) <= Int(sound) or after.expectation(other) == before.expectation(other)
   }
 }

@@ -88,3 +88,12 @@ test "two sounds that are each too weak add up to a squeal, which a leaf stops" 
   pig.eat()
   expect pig.excitement() == 0 and not pig.is_squealing()
 }
+
+test "when the fridge and a noise fade together, the fridge's loss comes first" {
+  var pig = Pig(:biscuit)
+  feed_after(edit pig, :kettle)
+  pig.hear(:kettle)
+  for _ in 0..30 { pig.wait() }
+  disappoint(edit pig, :fridge)
+  expect beliefs(pig) == [60, 40, 0, 0, 0, 0]
+}
