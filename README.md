@@ -12,9 +12,16 @@ midnight to teach them that it's some other noise. Then you get one raid.
 It's HTML and SVG, written in Stet. Stet's pages are experimental, and this one has been tried only
 in Chromium.
 
+## Questions for the owner
+
+- Choosing a night, or reloading, throws away the night in play without asking. Should it ask?
+- The big button needs a press and a release, so voice control, which only clicks, can't play.
+  Should there be separate controls to tap, feed and raid?
+- Mute lets a noise that has begun play out, for up to two seconds. Should it cut that off?
+
 ## How to play
 
-Use the big button, or Space. Esc pauses.
+Use the big button, or Space. Enter holds the button too, while it has the focus. Esc pauses.
 
 - **Hold** just after a noise, to toss each pig a leaf. That noise gains, and so does the fridge.
 - **Tap** between noises, for an empty visit. The fridge loses.
@@ -36,7 +43,8 @@ counted in ticks, at twenty to the second.
 - **A pig learns only from what it heard.** An expectation rises only when the pig eats a leaf with
   that sound in its ears, and falls only when the sound dies away with no leaf.
 - **Every lesson that's due is given, at its exact size.** That's the pig's own share of the way to
-  100 or to 0, except that its expectations never total less than 100.
+  100 or to 0, except that its expectations never total less than 100. If it can't afford two
+  losses at once, the fridge's comes first.
 - **A pig squeals exactly when** the sounds in its ears add up to more than its own threshold.
 - **Every leaf is counted once.** It's in the fridge or in one pig. A toss takes one for each pig,
   or as many as are left, so tossing stops when they run out. The nearest pigs get the last ones.
@@ -53,9 +61,8 @@ counted in ticks, at twenty to the second.
 ### Where the proofs stop
 
 - They take the tables as given: each pig's place, threshold and quickness, and how long a sound
-  lingers. Which sounds are in a pig's earshot, apart from the fridge, is only tested.
-- If two sounds die away together, and a pig can't afford both losses, the total ends at 100. Which
-  loss is cut short is only tested.
+  lingers. Which sounds are in a pig's earshot, apart from the fridge, is only tested, for every
+  pig and sound. So is what a pig expects at the start of a night.
 - Nothing about the page is proved. Turning frames into ticks and presses into holds, drawing the
   night and saving the stars are only tested.
 - They say nothing of a call that panics. An index or a sum that isn't proved safe is checked at
@@ -66,23 +73,30 @@ counted in ticks, at twenty to the second.
 - Generated nights go the same way as in a separate, plainer model, tick by tick: the pigs, the
   leaves, the baby's meter, the raid, the ending and the stars. They reach every ending and every
   set of stars.
-- Each night can be won with three stars, and the coach's advice wins the first.
+- Each night can be won with three stars, and the coach's advice wins the first. What the coach
+  says comes true for players who obey it only now and then.
 - The page's figures, bars, timeline, graphs and endings are read back against known answers.
-- Keys, the mouse and a finger work the button, through a pause, a hidden tab or a change of night.
-  A touch that the browser cancels shuts the door in the evening, and pauses a raid.
+- Keys, the mouse and a finger work the button, through a pause, a hidden tab, a lost focus or a
+  change of night. A touch that the browser cancels shuts the door in the evening, and pauses a raid.
+- Tapping a key into midnight doesn't use up the raid, and a stalled frame costs a quarter of a
+  second at most.
 - While the clock runs, the door is open exactly when the button is held, and only the evening can
-  be hurried. The page tests check both after each event.
-- Muting stops the tones, and Chromium plays the noises with no error. Nobody has listened to them.
-
-No test moves the focus to another window, which should pause the game as a hidden tab does.
+  be hurried, with the door shut. The page tests check both after each event.
+- Tab reaches whatever has a tooltip, and Space and Esc work while one shows.
+- Every card's title and main button are in view, in six windows from 320 by 568 up.
+- A squeal is played as it begins, unless the clock is hurried. Once muted, nothing new is played.
+  Chromium plays the noises with no error, but nobody has listened to them.
 
 ## What the brief left open
 
 - A pig never gives up hope, which is the total of 100 above. Without that, empty visits alone would
   win, and there'd be no need to teach it anything.
 - One hold tosses once, after 0.8 seconds. The raid tosses nothing, since your hands are full.
+- A sound that comes again before it has died away counts once, so two quick taps are one lesson.
 - When there aren't enough leaves to go round, the pigs that are nearest the fridge get them.
 - In the evening, squeals fill the baby's meter and quiet drains it. In the raid, one is enough.
+- The clock stops at midnight, for a card. Space doesn't dismiss it, and Enter does only after a
+  second with no tap.
 - The raid has to begin before one o'clock. Leaving the window pauses it, and doesn't lose it.
 
 ## The code
