@@ -12,22 +12,41 @@ midnight to teach them that it's some other noise. Then you get one raid.
 It's HTML and SVG, written in Stet. Stet's pages are experimental, and this one has been tried only
 in Chromium.
 
-## Questions for the owner
-
-- Choosing a night, or reloading, throws away the night in play without asking. Should it ask?
-- The big button needs a press and a release, so voice control, which only clicks, can't play.
-  Should there be separate controls to tap, feed and raid?
-- Mute lets a noise that has begun play out, for up to two seconds. Should it cut that off?
-
 ## How to play
 
-Use the big button, or Space. Enter holds the button too, while it has the focus. Esc pauses.
+Use the big button, or Space. Enter holds the button too, while it has the focus. Esc pauses, and
+carries on again, though a paused raid goes on only when the button is held.
 
 - **Hold** just after a noise, to toss each pig a leaf. That noise gains, and so does the fridge.
 - **Tap** between noises, for an empty visit. The fridge loses.
 - **At midnight,** hold for six seconds without one squeal. The cuckoo and the pipes don't go to bed.
 
 The first of the six nights has a coach. Any night can be chosen, and the browser keeps your stars.
+
+Choosing a night, or reloading, throws away the night in play without asking. There's one button,
+which needs a press and a release. Mute lets a noise that has begun play out.
+
+## Looking back
+
+- **The Paused, Midnight and ending cards offer "Look back".** It shows the night so far on one
+  strip, with its noises and visits, and changes nothing. "Never mind" or Esc returns to the card.
+- **A visit** is a feed if it tossed a leaf, the raid if it began at midnight or later, and otherwise
+  empty. It's credited with the gains from its leaves, and with the loss when the fridge faded
+  without one. Where visits run together into one lesson, that goes with the last.
+- **Any whole minute can be picked,** from 9:00 to the present, or midnight at the latest. Picking a
+  visit picks five minutes before it, within those limits. A minute is the moment that the clock
+  reached it, before any press in it. If the fridge was open then, the latest earlier minute when it
+  was shut is used. The house, the clock, the pigs' cards and the gauges show that moment, silently.
+- **"Play from here"** drops everything later, and runs the clock, unhurried, with the door shut. At
+  midnight it brings up the Midnight card. The night is then just what the kept presses would have
+  made it, played straight through. A player may go back any number of times, even after winning.
+- **Stars** are judged on what was kept, and saved stars never go down.
+- **A night that's won without going back** also earns a saved "in one go" mark. Only looking doesn't
+  forfeit it, and starting again from 9:00 by any route is a fresh try. Nights that were won before
+  there was a way back have the mark.
+- **After a loss at or past midnight,** the card gives every stretch of whole minutes, from 12:00 to
+  12:59, at which beginning a raid would have won. If there are none, it says so, and names any pigs
+  that weren't fooled at midnight. It offers "Back to midnight", which counts as going back.
 
 ## The rules
 
