@@ -1,6 +1,7 @@
 // The night that's being played, and the clock and the button that drive it.
 import ./progress
-import ./rules/diary { Entry, Event, events_between }
+import ./rules/attempt { Attempt, Step }
+import ./rules/diary { Event }
 import ./rules/levels { Level, stars }
 import ./rules/night { Night }
 import ./rules/time { ticks_per_second }
@@ -20,8 +21,7 @@ pub type Halt = briefing | paused | midnight
 
 pub var halt: Halt? = :briefing
 pub var level = progress.first_unwon()
-pub var night = Night(@level.setup())
-pub var diary: List<Entry> = []
+var attempt = Attempt(@level.setup())
 pub var is_hurrying = false
 
 // How much of the next tick has gone by. Once the night is over, this runs on past 1, so that the
@@ -30,6 +30,9 @@ var part_tick = 0.0
 
 // The fridge stays open until every key and finger has let go.
 var grips: List<Grip> = []
+
+pub live night = @attempt.night
+pub live diary = @attempt.diary
 
 pub live is_running = @halt is none and not @night.is_over()
 
@@ -56,8 +59,7 @@ tested claim if @is_hurrying { @night.stage == :evening and @night.held is none 
 
 pub fn choose(chosen: Level) {
   @level = chosen
-  @night = Night(chosen.setup())
-  @diary = []
+  @attempt = Attempt(chosen.setup())
   stop_clock(:briefing)
 }
 
@@ -68,7 +70,7 @@ pub fn carry_on() {
 
 pub fn pause() {
   if not @is_running { return }
-  if @night.stage != :raiding { @night.shut_fridge() }
+  if @night.stage != :raiding { play(:shut) }
   stop_clock(:paused)
 }
 
@@ -90,8 +92,7 @@ pub fn grab(grip: Grip) {
   @is_hurrying = false
   @grips.push(grip)
   if @night.held is not none { return }
-  @night.open_fridge()
-  record([:noise(:fridge)])
+  play(:open)
   wheek()
   finish_if_over()
 }
@@ -100,7 +101,7 @@ pub fn let_go(grip: Grip) {
   if not @grips.has(grip) { return }
   @grips.retain(other => other != grip)
   if not @grips.is_empty() or @night.is_over() { return }
-  @night.shut_fridge()
+  play(:shut)
   finish_if_over()
 }
 
@@ -140,8 +141,7 @@ expect seconds_played(125.0) == 0.125 and seconds_played(60_000.0) == 0.25
 
 fn tick() {
   before = copy @night
-  @night.advance()
-  record(events_between(before, @night))
+  play(:tick)
   if before.stage == :evening and @night.stage == :lurking { stop_clock(:midnight) }
 
   // A squeal is voiced as it begins, since it may be over, or the night may, before the next round.
@@ -157,11 +157,11 @@ fn finish_if_over() {
   progress.award(@level, stars(@night).size)
 }
 
-fn record(events: [Event]) {
-  for event in events {
-    @diary.push(Entry { tick: @night.tick, event })
-    if not @is_hurrying { speaker.play_event(event) }
-  }
+fn play(step: Step) {
+  earlier = @diary.size
+  @attempt.play(step)
+  if @is_hurrying { return }
+  for entry in @diary[earlier..] { speaker.play_event(entry.event) }
 }
 
 fn has_new_squealer(before: Night, after: Night) -> Bool {

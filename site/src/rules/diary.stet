@@ -10,9 +10,10 @@ pub type Event = noise(Sound) | leaf(Character) | lesson(Lesson)
 
 pub data Entry { tick: Int, event: Event }
 
-// What happened in the one tick that took the night from `before` to `after`.
+// What happened in the one press or tick that took the night from `before` to `after`.
 pub fn events_between(before: Night, after: Night) -> List<Event> {
   var events = List<Event>()
+  if before.held is none and after.held is not none { events.push(:noise(:fridge)) }
   if after.tick == before.tick { return events }
   for noise in after.schedule {
     if noise.is_made_at(after.tick) { events.push(:noise(noise.sound)) }

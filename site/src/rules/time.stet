@@ -13,6 +13,14 @@ pub const last_chance = midnight + ticks_per_hour
 
 claim midnight == 3 * 60 * ticks_per_minute and last_chance == 4 * 60 * ticks_per_minute
 
+// The clock can be turned back to any whole minute up to midnight, counting from nine o'clock.
+pub const midnight_minute = midnight / ticks_per_minute
+pub type EveningMinute = Int where 0 <= it <= midnight_minute
+
+pub fn latest_minute(tick: Size) -> EveningMinute { min(tick / ticks_per_minute, midnight_minute) }
+
+expect latest_minute(7) == 0 and latest_minute(8) == 1 and latest_minute(1900) == 180
+
 pub fn clock_face(tick: Size) -> Text {
   minutes = first_hour * 60 + tick / ticks_per_minute
   hour = (minutes / 60 - 1) % 12 + 1
