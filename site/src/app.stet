@@ -52,6 +52,14 @@ fn press_key(event: KeyEvent) {
 }
 
 // A tooltip that's showing keeps Escape from the page's own handlers, so this listens ahead of it.
-task pause_on_escape {
-  window.on_keydown(event => if event.key == "Escape" { game.pause() }, capture: true)
+task hear_escape {
+  window.on_keydown(
+    event => if event.key == "Escape" and not event.repeat { press_escape() },
+    capture: true,
+  )
+}
+
+// A paused raid can only go on with the button held.
+fn press_escape() {
+  if game.halt == :paused and not game.is_raid_paused { game.carry_on() } else { game.pause() }
 }

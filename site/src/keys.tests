@@ -102,6 +102,35 @@ test "Esc pauses while the Pause button's tooltip is saying so" {
   expect card_title(tab) == "Paused"
 }
 
+test "Esc carries on from an ordinary pause, before or after midnight, but not by being held" {
+  tab = if each(false, true) { ready_to_raid() } else { begin() }
+  tab.key_down("escape")
+  tab.key_repeat("escape")
+  tab.key_up("escape")
+  paused_at = clock(tab)
+  wait(1s)
+  expect card_title(tab) == "Paused" and clock(tab) == paused_at
+  tab.key_down("escape")
+  tab.key_repeat("escape")
+  wait(1s)
+  expect card_title(tab) == "" and clock(tab) != paused_at and tab.is_focused(hold_button)
+}
+
+test "Esc dismisses no other card" {
+  tab = open_tab("/")
+  tab.set_frame_rate(4)
+  tab.press("escape")
+  tab.click("Begin the evening")
+  tab.click("Hurry to midnight")
+  wait(7s)
+  tab.press("escape")
+  tab.click("Creep downstairs")
+  tab.press("space")
+  wait(3s)
+  tab.press("escape")
+  expect card_title(tab) == "Wheeked!"
+}
+
 test "Space and Esc work at the first press, wherever the pointer or the focus rests" {
   set_time_limit(120s)
   key = each("space", "escape")
