@@ -1,7 +1,7 @@
 /* The house is as wide as it can be while the button still fits in the window. */
 main {
   display: grid;
-  grid-template-columns: minmax(0, clamp(26rem, (100dvh - 16rem) * 1.96, 72rem)) 19rem;
+  grid-template-columns: minmax(0, clamp(26rem, (100dvh - 17.25rem) * 1.96, 72rem)) var(--aside-width, 19rem);
   gap: 0.5rem 1.25rem;
   justify-content: center;
   padding: 0.75rem 1.25rem;
@@ -15,14 +15,39 @@ h1 { margin: 0 auto 0 0; font: italic 700 1.6rem var(--font-heading) }
 .stage, .cards { grid-area: 1 / 1 }
 .cards { display: grid; place-items: start end; padding: 0.6rem 0.4rem 0 0; pointer-events: none }
 
+.stage { width: 100%; margin-inline: auto }
+
+/* Four pigs sit two by two when the window is too short for a column of them. */
+@media (max-height: 42rem) {
+  main:has(:global(.mind):nth-of-type(4)) { --aside-width: 21rem }
+}
+
+/* On its side, a phone keeps both columns, and the house gives up the room. */
+@media (max-height: 30rem) {
+  main { gap: 0.3rem 0.75rem; padding: 0.35rem 0.6rem }
+  h1 { font-size: 1.2rem }
+  .play { gap: 0.3rem }
+  .stage { max-width: max(12rem, (100dvh - 12.5rem) * 1.96) }
+  .cards { padding: 0.3rem 0.2rem 0 }
+}
+
 /* In one column, the button stays under the thumb while the rest scrolls. */
 @media (max-width: 56rem) and (orientation: portrait), (max-width: 40rem) {
-  main { grid-template-columns: minmax(0, 1fr); padding: 0.6rem 0.6rem 0 }
+  main { grid-template-columns: minmax(0, 1fr); gap: 0.3rem; padding: 0.35rem 0.6rem 0 }
   h1 { font-size: 1.4rem }
   .play { display: contents }
   .stage, .cards { grid-area: auto }
 
+  /* The house leaves room under the timeline for four pigs, or for the Midnight card. */
+  .stage { max-width: max(12rem, (72dvh - 19.2rem) * 1.96) }
+
   /* If there's no room under the timeline, a card rides up over it to clear the controls. */
-  .cards { position: sticky; bottom: 9rem; place-items: center; padding: 0.4rem 0 }
+  .cards { position: sticky; bottom: 6.7rem; place-items: center; padding: 0.4rem 0 }
   .cards:empty { display: none }
+}
+
+/* A short phone has room for only one row of header. */
+@media (max-width: 34rem) and (max-height: 50rem) {
+  header { flex-wrap: nowrap; gap: 0.1rem }
+  h1 { flex: none; width: 4.9rem; font-size: 0.8rem; line-height: 1.15 }
 }

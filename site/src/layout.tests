@@ -1,5 +1,5 @@
 // What's in view in a small window, where the controls stay fixed over whatever scrolls.
-import test_tabs { BrowserTab, becomes_true, css, open_blank_tab, wait }
+import test_tabs { BoundingBox, BrowserTab, becomes_true, css, open_blank_tab, wait }
 import ./helpers { Silence, card_title }
 import ./synth { Synth }
 
@@ -18,6 +18,75 @@ fn is_in_view(tab: BrowserTab, target: Str, height: Int) -> Bool {
   box.y >= 0.0
     and box.y + box.height <= F64(height)
     and not box.overlaps(tab.bounding_box(css(".controls")))
+}
+
+fn is_inside(inner: BoundingBox, outer: BoundingBox) -> Bool {
+  inner.width > 0.0
+    and outer.x <= inner.x
+    and inner.x + inner.width <= outer.x + outer.width
+    and outer.y <= inner.y
+    and inner.y + inner.height <= outer.y + outer.height
+}
+
+fn window_box(width: Int, height: Int) -> BoundingBox {
+  BoundingBox { x: 0.0, y: 0.0, width: F64(width), height: F64(height) }
+}
+
+fn expect_in_window(tab: BrowserTab, selector: Str, width: Int, height: Int) {
+  boxes = tab.bounding_boxes(css(selector))
+  expect not boxes.is_empty()
+  expect boxes.filter(box => not is_inside(box, window_box(width, height))) == []
+}
+
+fn expect_clear_of(tab: BrowserTab, selector: Str, cover: Str) {
+  covering = tab.bounding_box(css(cover))
+  expect tab.bounding_boxes(css(selector)).filter(box => box.overlaps(covering)) == []
+}
+
+const windows = [
+  (320, 568), (360, 640), (390, 664), (390, 700), (390, 844), (740, 360), (800, 380), (1024, 600),
+  (1280, 720),
+]
+
+test "during play, the controls, every pig's figures and the sounds' names are in view" {
+  set_time_limit(120s)
+  tab = open_at(1280, 720)
+  tab.set_frame_rate(4)
+  (number, moons) = each((1, 0), (5, 4), (6, 2))
+  tab.click(css("nav button:nth-of-type({number})"))
+  tab.click("Begin the evening")
+  for (width, height) in windows {
+    tab.resize(width, height)
+    expect_in_window(tab, "#hold, .gauge, .house, .strip, .key li, .mind", width, height)
+    expect_clear_of(tab, ".mind, .key li", ".controls")
+    expect not tab.overflows_horizontally(css("html"))
+    expect tab.count(css(".marker .moon")) == moons
+    if moons == 0 { continue }
+    markers = tab.bounding_boxes(css(".marker:has(.moon)"))
+    for i, moon in tab.bounding_boxes(css(".marker .moon")) { expect is_inside(moon, markers[i]) }
+  }
+}
+
+test "the last night names all six of its sounds" {
+  tab = test_tabs.open_tab("/")
+  tab.click("Night 6: Full House, 0 stars")
+  expect tab.texts(css(".key li")) == ["Fridge", "Kettle", "Steps", "Door", "Cuckoo", "Pipes"]
+}
+
+test "the Midnight card leaves the timeline in view" {
+  set_time_limit(120s)
+  tab = open_at(390, 664)
+  tab.set_frame_rate(4)
+  tab.click(css("nav button:nth-of-type({each(1, 6)})"))
+  tab.click("Begin the evening")
+  tab.click("Hurry to midnight")
+  wait(7s)
+  expect card_title(tab) == "Midnight"
+  for (width, height) in windows {
+    tab.resize(width, height)
+    expect_in_window(tab, ".strip, .note", width, height)
+    expect_clear_of(tab, ".strip, .clock, .controls", ".note")
+  }
 }
 
 test "on a short phone, the button that begins the game isn't hidden behind the controls" {

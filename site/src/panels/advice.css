@@ -11,3 +11,5 @@ b { color: var(--ink) }
   .coach { min-height: 2.8em; font-size: 1.05rem }
   .coach:empty { display: none }
 }
+
+@media (max-height: 30rem) { .coach { font-size: 0.85rem; line-height: 1.15 } }

@@ -41,4 +41,11 @@ kbd { border-color: #fff6; background: none; color: inherit }
 .stars .earned { color: inherit; font-weight: 600 }
 .earned :global(svg) { fill: #ffc93c; color: #b97c00 }
 
+@media (max-width: 34rem), (max-height: 30rem) {
+  .note { gap: 0.35rem; width: 100%; padding: 0.7rem 0.8rem }
+  h2 { font-size: 1.15rem }
+  p { font-size: 0.8rem; line-height: 1.35 }
+  button { padding-inline: 0.6rem; font-size: 0.85rem }
+}
+
 @keyframes stick { from { opacity: 0; scale: 1.06 } }

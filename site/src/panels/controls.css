@@ -43,6 +43,20 @@
 
 .hold[aria-disabled="true"] { opacity: 0.4; cursor: default }
 
+@media (max-width: 56rem) and (max-height: 50rem), (max-height: 30rem) {
+  .hold { gap: 0; padding-block: 0.3rem }
+  .gauge { gap: 0.1rem }
+  .gauge p { font-size: 0.75rem; line-height: 1rem }
+  .track, .leaves, .leaves :global(svg) { height: 0.85rem }
+}
+
+@media (max-height: 30rem) {
+  .controls { grid-template-columns: 1fr minmax(0, 1.5fr) 1fr; gap: 0.6rem }
+  .hold { padding: 0.35rem }
+  .hold strong { font-size: 1.05rem }
+  .hold small, .gauge p { font-size: 0.7rem }
+}
+
 @media (max-width: 56rem) and (orientation: portrait), (max-width: 40rem) {
   .controls {
     position: sticky;
@@ -50,19 +64,12 @@
     z-index: 1;
     order: 1;
     grid-template-columns: 1fr 1fr;
-    gap: 0.6rem 1rem;
+    gap: 0.4rem 1rem;
     margin-inline: -0.6rem;
-    padding: 0.5rem 0.9rem 1rem;
+    padding: 0.3rem 0.9rem 0.75rem;
     background: var(--panel);
     box-shadow: 0 -0.4rem 1rem #0007;
   }
 
   .hold { grid-area: 2 / 1 / 3 / 3 }
-}
-
-@media (max-height: 30rem) {
-  .controls { gap: 0.6rem }
-  .hold { padding: 0.35rem }
-  .hold strong { font-size: 1.05rem }
-  .hold small, .gauge p { font-size: 0.7rem }
 }

@@ -76,17 +76,30 @@ hgroup p { color: var(--dim); font-size: 0.75rem; line-height: 1.2 }
 .name span { display: none }
 @container (min-width: 4.4rem) { .name span { display: inline } }
 
-@media (max-width: 56rem) and (orientation: portrait), (max-width: 40rem) {
-  .minds, .minds:has(.mind:nth-of-type(4)) { --well-height: 3.6rem }
-  .minds { grid-template-columns: repeat(auto-fit, minmax(10.25rem, 1fr)) }
+@media (max-height: 30rem) {
+  .minds { --well-height: clamp(1.3rem, 50dvh - 8.4rem, 5.5rem) }
 }
 
-@media (max-width: 34rem) {
-  .mind { grid-template-columns: minmax(0, 1fr); padding-inline: 0.3rem }
-  .who { gap: 0.3rem }
+@media (max-height: 42rem) {
+  .minds:has(.mind:nth-of-type(4)) { grid-template-columns: 1fr 1fr; --well-height: clamp(1.3rem, 50dvh - 8rem, 5.5rem) }
+}
+
+@media (max-width: 56rem) and (orientation: portrait), (max-width: 40rem) {
+  .minds { --well-height: 3.6rem }
+  .minds:has(.mind:nth-of-type(4)) { --well-height: clamp(1.3rem, 14dvh - 3.6rem, 3.6rem) }
+  .minds { grid-template-columns: repeat(auto-fit, minmax(9rem, 1fr)); gap: 0.3rem }
+}
+
+/* In a small window, a card drops its portrait and keeps every figure. */
+@media (max-width: 56rem) and (orientation: portrait), (max-width: 40rem), (max-height: 42rem) {
+  .mind { grid-template-columns: minmax(0, 1fr); gap: 0.2rem; padding: 0.2rem 0.25rem 0.15rem; border-radius: 0.7rem }
+  .who { gap: 0.2rem }
   .mind:not(:only-of-type) .who > svg { display: none }
-  hgroup p { font-size: 0.65rem }
-  .verdict { padding-inline: 0.4rem; font-size: 0.65rem }
-  .chart { gap: 0.15rem }
-  .column p { font-size: 0.62rem }
+  h2 { font-size: 0.95rem }
+  hgroup p { font-size: 0.65rem; white-space: nowrap }
+  .verdict { align-self: start; padding: 0.05rem 0.3rem; font-size: 0.6rem }
+  .chart { gap: 0.1rem }
+  .combined { margin-left: 0.15rem }
+  .column p { grid-template-rows: 0.9rem 0.8rem; margin-top: 0.15rem; font-size: 0.65rem }
+  .column p :global(svg) { width: 0.8rem; height: 0.8rem }
 }

@@ -18,4 +18,12 @@ button[aria-current="step"] { box-shadow: inset 0 0 0 2px #bfe6ec; color: var(--
 .pips { color: var(--line); font-size: 0.65rem }
 .lit { color: #ffc93c }
 
-@media (max-width: 34rem) { nav { flex-basis: 100% } }
+@media (max-width: 34rem) {
+  nav { flex-basis: 100%; gap: 0.2rem; min-width: 0 }
+  button { min-width: 0; padding-inline: 0 }
+}
+
+@media (max-width: 34rem) and (max-height: 50rem), (max-height: 30rem) {
+  button { padding-block: 0.2rem }
+  .pips { font-size: 0.6rem }
+}

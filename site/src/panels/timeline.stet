@@ -19,7 +19,17 @@ pub view Timeline() {
       <div class="hand" style.left="{share_of_hour(game.night.tick % ticks_per_hour)}%"></div>
     </div>
     <ClockButtons/>
+    <SoundKey/>
   </div>
+}
+
+// On a crowded night, neither the markers nor the pigs' cards have room for the sounds' names.
+view SoundKey() {
+  <ul class="key" aria-label="Tonight’s sounds">
+    for sound in game.night.sounds() key sound.name {
+      <li class="sound-{sound.name}"><SoundIcon sound={sound}/>{sound.label}</li>
+    }
+  </ul>
 }
 
 view ClockButtons() {
