@@ -51,3 +51,20 @@ h1 { margin: 0 auto 0 0; font: italic 700 1.6rem var(--font-heading) }
   header { flex-wrap: nowrap; gap: 0.1rem }
   h1 { flex: none; width: 4.9rem; font-size: 0.8rem; line-height: 1.15 }
 }
+
+/* Looking back takes more room under the house, and a small window gives up its header for it. */
+.looking-back .stage { max-width: max(12rem, (100dvh - 28rem) * 1.96) }
+
+@media (max-height: 42rem) {
+  .looking-back header { display: none }
+  .looking-back .stage { max-width: max(11rem, (100dvh - 19rem) * 1.96) }
+}
+
+@media (max-height: 30rem) {
+  .looking-back .stage { max-width: max(11rem, (100dvh - 16.8rem) * 1.96) }
+}
+
+@media (max-width: 56rem) and (orientation: portrait), (max-width: 40rem) {
+  .looking-back header { display: none }
+  .looking-back .stage { max-width: max(8rem, (72dvh - 21.5rem) * 1.96) }
+}

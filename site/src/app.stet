@@ -6,6 +6,7 @@ import ./game
 import ./panels/advice { Coach, FieldNotes }
 import ./panels/cards { Cards }
 import ./panels/controls { Controls }
+import ./panels/look_back { NightStrip, Visits }
 import ./panels/minds { Minds }
 import ./panels/nights { NightPicker }
 import ./panels/timeline { Timeline }
@@ -16,14 +17,21 @@ import ./synth { Synth, WebAudio }
 with Synth = WebAudio {}
 
 view Page() {
-  <main class="dark" on.keydown={press_key(event)} on.keyup={game.let_go(:key(event.key))}>
+  <main
+    class="dark"
+    class.looking-back={game.is_looking_back}
+    on.keydown={press_key(event)}
+    on.keyup={game.let_go(:key(event.key))}
+  >
     <header><h1>"Quietly to the Fridge"</h1><MuteButton/><NightPicker/></header>
     <div class="play">
       <div class="stage"><House/></div>
-      <Timeline/>
-      <div class="cards"><Cards/></div>
+      if game.is_looking_back { <NightStrip/> } else { <Timeline/> }
+      <div class="cards">
+        if not game.is_looking_back { <Cards/> }
+      </div>
       <Controls/>
-      <Coach/>
+      if game.is_looking_back { <Visits/> } else { <Coach/> }
     </div>
     <aside><Minds/><FieldNotes/></aside>
     <tooltips.Tooltips/>
@@ -61,5 +69,11 @@ task hear_escape {
 
 // A paused raid can only go on with the button held.
 fn press_escape() {
-  if game.halt == :paused and not game.is_raid_paused { game.carry_on() } else { game.pause() }
+  if game.is_looking_back {
+    game.stop_looking()
+  } else if game.halt == :paused and not game.is_raid_paused {
+    game.carry_on()
+  } else {
+    game.pause()
+  }
 }

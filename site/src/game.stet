@@ -4,7 +4,7 @@ import ./rules/attempt { Attempt, Step }
 import ./rules/diary { Event }
 import ./rules/levels { Level, stars }
 import ./rules/night { Night }
-import ./rules/time { ticks_per_second }
+import ./rules/time { EveningMinute, latest_minute, ticks_per_second }
 import ./speaker
 import ./synth { Synth }
 
@@ -21,8 +21,11 @@ pub type Halt = briefing | paused | midnight
 
 pub var halt: Halt? = :briefing
 pub var level = progress.first_unwon()
-var attempt = Attempt(@level.setup())
+pub var attempt = Attempt(@level.setup())
 pub var is_hurrying = false
+
+// The minute that's picked, while the player is looking back.
+pub var picked: EveningMinute? = none
 
 // How much of the next tick has gone by. Once the night is over, this runs on past 1, so that the
 // last ripples can spread.
@@ -31,33 +34,43 @@ var part_tick = 0.0
 // The fridge stays open until every key and finger has let go.
 var grips: List<Grip> = []
 
-pub live night = @attempt.night
-pub live diary = @attempt.diary
+// The page draws the picked minute in place of the present, which is left as it is.
+live shown = if @picked is some(minute) { @attempt.back_at(minute) } else { @attempt }
+pub live night = @shown.night
+pub live diary = @shown.diary
+pub live is_looking_back = @picked is not none
 
-pub live is_running = @halt is none and not @night.is_over()
+pub live is_running = @halt is none and not @attempt.night.is_over()
 
 // A raid that was interrupted goes on when the button is held again.
-pub live is_raid_paused = @halt == :paused and @night.stage == :raiding
-pub live can_hurry = @is_running and @night.stage == :evening
-pub live can_grab = @is_running or @is_raid_paused
+pub live is_raid_paused = @halt == :paused and @attempt.night.stage == :raiding
+pub live can_hurry = @is_running and @attempt.night.stage == :evening
+pub live can_grab = @is_running or (@is_raid_paused and not @is_looking_back)
 
 // The ending is left on show for a moment before anything covers it.
-pub live is_settled = @night.is_over() and @part_tick >= settling_ticks
+live has_settled = @attempt.night.is_over() and @part_tick >= settling_ticks
+pub live is_settled = @has_settled and not @is_looking_back
 
 // The time in ticks, for drawings that move smoothly between them.
-pub live now = F64(@night.tick) + @part_tick
+pub live now = F64(@night.tick) + if @is_looking_back { 0.0 } else { @part_tick }
 
 // The rules count the ticks that the door is open, and these tie that to the player's hand.
-tested claim if @is_running { (@night.held is none) == @grips.is_empty() }
+tested claim if @is_running { (@attempt.night.held is none) == @grips.is_empty() }
 
 tested claim if @halt is not none {
-  @grips.is_empty() and (@night.held is none or @is_raid_paused)
+  @grips.is_empty() and (@attempt.night.held is none or @is_raid_paused)
 }
 
 // A hold is timed in real seconds, and so is the wait for the raid.
-tested claim if @is_hurrying { @night.stage == :evening and @night.held is none }
+tested claim if @is_hurrying {
+  @attempt.night.stage == :evening and @attempt.night.held is none
+}
+
+// Nothing moves behind the player's back while they're looking.
+tested claim if @is_looking_back { not @is_running and not @can_grab }
 
 pub fn choose(chosen: Level) {
+  @picked = none
   @level = chosen
   @attempt = Attempt(chosen.setup())
   stop_clock(:briefing)
@@ -70,13 +83,19 @@ pub fn carry_on() {
 
 pub fn pause() {
   if not @is_running { return }
-  if @night.stage != :raiding { play(:shut) }
+  if @attempt.night.stage != :raiding { play(:shut) }
   stop_clock(:paused)
 }
 
+pub fn look_back() { pick(latest_minute(@attempt.night.tick)) }
+
+pub fn pick(minute: EveningMinute) { @picked = minute }
+
+pub fn stop_looking() { @picked = none }
+
 // Hurrying only runs the clock faster, so the pigs and the baby still live through every tick.
 pub fn toggle_hurry() {
-  @is_hurrying = @can_hurry and @night.held is none and not @is_hurrying
+  @is_hurrying = @can_hurry and @attempt.night.held is none and not @is_hurrying
 }
 
 fn stop_clock(reason: Halt) {
@@ -91,7 +110,7 @@ pub fn grab(grip: Grip) {
   @halt = none
   @is_hurrying = false
   @grips.push(grip)
-  if @night.held is not none { return }
+  if @attempt.night.held is not none { return }
   play(:open)
   wheek()
   finish_if_over()
@@ -100,14 +119,14 @@ pub fn grab(grip: Grip) {
 pub fn let_go(grip: Grip) {
   if not @grips.has(grip) { return }
   @grips.retain(other => other != grip)
-  if not @grips.is_empty() or @night.is_over() { return }
+  if not @grips.is_empty() or @attempt.night.is_over() { return }
   play(:shut)
   finish_if_over()
 }
 
 // The browser took the pointer away, which isn't the player letting go of a raid.
 pub fn lose_grip(grip: Grip) {
-  if @night.stage == :raiding and @grips == [grip] { pause() } else { let_go(grip) }
+  if @attempt.night.stage == :raiding and @grips == [grip] { pause() } else { let_go(grip) }
 }
 
 // A key that's let go in another window is never reported.
@@ -119,7 +138,7 @@ task pause_when_away {
 }
 
 task keep_time {
-  run while @halt is none and not @is_settled
+  run while @halt is none and not @has_settled
 
   var last_frame = await Window.next_frame()
   loop {
@@ -140,28 +159,31 @@ fn seconds_played(frame_ms: F64) -> F64 { min(frame_ms, longest_frame_ms) / 1000
 expect seconds_played(125.0) == 0.125 and seconds_played(60_000.0) == 0.25
 
 fn tick() {
-  before = copy @night
+  before = copy @attempt.night
   play(:tick)
-  if before.stage == :evening and @night.stage == :lurking { stop_clock(:midnight) }
+  if before.stage == :evening and @attempt.night.stage == :lurking { stop_clock(:midnight) }
 
   // A squeal is voiced as it begins, since it may be over, or the night may, before the next round.
-  if has_new_squealer(before, @night) or @night.tick % ticks_between_wheeks == 0 { wheek() }
+  if has_new_squealer(before, @attempt.night) or @attempt.night.tick % ticks_between_wheeks == 0 {
+    wheek()
+  }
+
   finish_if_over()
 }
 
 fn finish_if_over() {
-  :over(ending) = @night.stage else return
+  :over(ending) = @attempt.night.stage else return
   speaker.play_ending(ending)
   @is_hurrying = false
   @part_tick = 0.0
-  progress.award(@level, stars(@night).size)
+  progress.award(@level, stars(@attempt.night).size)
 }
 
 fn play(step: Step) {
-  earlier = @diary.size
+  earlier = @attempt.diary.size
   @attempt.play(step)
   if @is_hurrying { return }
-  for entry in @diary[earlier..] { speaker.play_event(entry.event) }
+  for entry in @attempt.diary[earlier..] { speaker.play_event(entry.event) }
 }
 
 fn has_new_squealer(before: Night, after: Night) -> Bool {
@@ -174,7 +196,7 @@ fn has_new_squealer(before: Night, after: Night) -> Bool {
 
 fn wheek() {
   if @is_hurrying { return }
-  for pig in @night.pigs {
+  for pig in @attempt.night.pigs {
     if pig.is_squealing() { speaker.wheek(pig.character) }
   }
 }

@@ -64,3 +64,62 @@ pub fn ready_to_raid() -> BrowserTab {
   play_until_midnight(tab, levels.solution(:kettle))
   tab
 }
+
+pub fn begin_night(number: Int) -> BrowserTab {
+  tab = open_tab("/")
+  tab.set_frame_rate(10)
+  tab.click(css("nav button:nth-of-type({number})"))
+  tab.click("Begin the evening")
+  tab
+}
+
+// The minutes since nine o'clock.
+fn minute_shown(tab: BrowserTab) -> Int {
+  numbers = clock(tab).replace(":", " ").words().list().filter_map(word => word.to_int())
+  (numbers[0] + 3) % 12 * 60 + numbers[1]
+}
+
+// Waits until the clock has just reached this minute, going on past the Midnight card if need be.
+pub fn wait_until(tab: BrowserTab, minute: Int) {
+  while minute_shown(tab) < minute {
+    if card_title(tab) == "Midnight" { tab.click("Creep downstairs") }
+    expect card_title(tab) == ""
+    wait(max(400ms * (minute - minute_shown(tab) - 1), 100ms))
+  }
+}
+
+// Each press begins just as the clock reaches its minute. A raid is held until its card is up.
+pub fn play_moves(tab: BrowserTab, moves: [Move]) {
+  for move in moves {
+    (minute, length) = match move {
+      :feed(minute) => (minute, 1s)
+      :peek(minute) => (minute, 100ms)
+      :raid(minute) => (minute, 8200ms)
+    }
+
+    wait_until(tab, minute)
+    hold(tab, length)
+  }
+}
+
+pub fn look_back_at(tab: BrowserTab, minute: Int) {
+  tab.click("Look back")
+  tab.type("Minute", "{minute}")
+}
+
+// The clock, the first pig's first two figures, and the lettuce.
+pub fn readings(tab: BrowserTab) -> List<Text> {
+  figures = tab.texts(css(".mind b"))
+  [clock(tab), figures[0], figures[1]] + tab.texts(css(".lettuce b"))
+}
+
+pub fn visit_lines(tab: BrowserTab) -> List<Text> { tab.texts(css(".visit > *")) }
+
+// The first night, paused at 9:50 after two feeds and a tap.
+pub fn paused_after_three_visits() -> BrowserTab {
+  tab = begin_night(1)
+  play_moves(tab, [:feed(13), :peek(23), :feed(43)])
+  wait_until(tab, 50)
+  tab.press("escape")
+  tab
+}

@@ -33,6 +33,8 @@ pub view FieldNotes() {
         <b>"Mind the moons."</b> " A noise with a moon on the timeline goes on after midnight."
       </li>
     </ul>
-    <p class="wide-only"><kbd>"Space"</kbd> " works the fridge. " <kbd>"Esc"</kbd> " pauses, and carries on."</p>
+    <p class="wide-only">
+      <kbd>"Space"</kbd> " works the fridge. " <kbd>"Esc"</kbd> " pauses, and carries on."
+    </p>
   </section>
 }

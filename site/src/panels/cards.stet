@@ -24,6 +24,13 @@ view Card(title: Str, children: view()) {
   </section>
 }
 
+// In a paused raid, Space would otherwise take hold of the door, and lose the raid as it came up.
+view LookBackButton() {
+  <button on.keydown.space={event.stop_propagation()} on.click={game.look_back()}>
+    "Look back"
+  </button>
+}
+
 view BriefingCard() {
   <Card title="Night {game.level.number()}: {game.level.title}">
     <p>{game.level.briefing()}</p>
@@ -37,10 +44,12 @@ view PauseCard() {
   <Card title="Paused">
     if game.is_raid_paused {
       <p>"You’re frozen with one arm in the fridge. Hold the button again to carry on."</p>
+      <footer><LookBackButton/></footer>
     } else {
       <p>"The whole house holds its breath."</p>
       <footer>
         <button class="go" autofocus on.click={game.carry_on()}>"Carry on"</button>
+        <LookBackButton/>
         <button on.click={game.choose(game.level)}>"Start over"</button>
       </footer>
     }
@@ -78,6 +87,7 @@ view MidnightCard() {
       >
         "Creep downstairs" <kbd class="wide-only">"Enter"</kbd>
       </button>
+      <LookBackButton/>
     </footer>
   </Card>
 }
@@ -98,6 +108,7 @@ view EndingCard(ending: Ending) {
           if ending == :snack { "Play it again" } else { "Try again" }
         </button>
       }
+      <LookBackButton/>
     </footer>
   </Card>
 }

@@ -26,6 +26,10 @@
 .hold small { color: inherit }
 .hold.held { translate: 0 4px; box-shadow: 0 1px 0 #5f8794 }
 
+.choices { display: flex; gap: 0.4rem }
+.choices button { flex: auto; min-height: 2.75rem; padding-inline: 0.4rem; background: var(--line); font-weight: 700 }
+.choices button:hover { filter: brightness(1.1) }
+
 .gauge { display: grid; grid-template-columns: minmax(0, 1fr); gap: 0.35rem; min-width: 0 }
 .gauge p { display: flex; flex-wrap: wrap; column-gap: 0.5rem; justify-content: space-between; margin: 0; font-size: 0.9rem }
 .gauge p span { color: var(--dim) }
@@ -55,6 +59,7 @@
   .hold { padding: 0.35rem }
   .hold strong { font-size: 1.05rem }
   .hold small, .gauge p { font-size: 0.7rem }
+  .choices button { font-size: 0.75rem }
 }
 
 @media (max-width: 56rem) and (orientation: portrait), (max-width: 40rem) {
@@ -71,5 +76,5 @@
     box-shadow: 0 -0.4rem 1rem #0007;
   }
 
-  .hold { grid-area: 2 / 1 / 3 / 3 }
+  .hold, .choices { grid-area: 2 / 1 / 3 / 3 }
 }

@@ -7,8 +7,14 @@ import ../rules/time { midnight }
 pub view Controls() {
   <div class="controls">
     <Lettuce left={game.night.leaves_left} bought={game.night.leaves_bought}/>
-    <HoldButton/>
+    if game.is_looking_back { <LookBackButtons/> } else { <HoldButton/> }
     <BabyMeter unrest={game.night.baby.unrest()}/>
+  </div>
+}
+
+view LookBackButtons() {
+  <div class="choices">
+    <button on.click={game.stop_looking()}>"Never mind"</button>
   </div>
 }
 

@@ -1,8 +1,19 @@
-// How a night ended, in words.
+// What a visit taught and how a night ended, in words.
 import ./night { Ending, Night }
-import ./pig { Pig }
+import ./pig { Character, Pig }
 import ./sound { Sound }
 import ./time { clock_face }
+import ./visits { Visit }
+
+// There's a line for each pig that learned something.
+pub fn teachings(visit: Visit) -> List<Text> {
+  Character.all.filter_map(character => {
+    changes = visit.lessons
+      .filter(lesson => lesson.character == character)
+      .map(lesson => "{lesson.sound.label.lower_ascii()} {lesson.from} to {lesson.to}")
+    if changes.is_empty() { none } else { "{character.label}: {changes.join(", ")}" }
+  })
+}
 
 pub table headline(ending: Ending) -> Str {
   :snack     => "Cake, in perfect silence"
