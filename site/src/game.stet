@@ -73,7 +73,7 @@ pub fn choose(chosen: Level) {
   @picked = none
   @level = chosen
   @attempt = Attempt(chosen.setup())
-  stop_clock(:briefing)
+  reset_clock(:briefing)
 }
 
 pub fn carry_on() {
@@ -84,7 +84,7 @@ pub fn carry_on() {
 pub fn pause() {
   if not @is_running { return }
   if @attempt.night.stage != :raiding { play(:shut) }
-  stop_clock(:paused)
+  reset_clock(:paused)
 }
 
 pub fn look_back() { pick(latest_minute(@attempt.night.tick)) }
@@ -93,12 +93,18 @@ pub fn pick(minute: EveningMinute) { @picked = minute }
 
 pub fn stop_looking() { @picked = none }
 
+pub fn play_from(minute: EveningMinute) {
+  @picked = none
+  @attempt = @attempt.back_at(minute)
+  reset_clock(if @attempt.night.stage == :lurking { :midnight } else { none })
+}
+
 // Hurrying only runs the clock faster, so the pigs and the baby still live through every tick.
 pub fn toggle_hurry() {
   @is_hurrying = @can_hurry and @attempt.night.held is none and not @is_hurrying
 }
 
-fn stop_clock(reason: Halt) {
+fn reset_clock(reason: Halt?) {
   @halt = reason
   @is_hurrying = false
   @part_tick = 0.0
@@ -161,7 +167,7 @@ expect seconds_played(125.0) == 0.125 and seconds_played(60_000.0) == 0.25
 fn tick() {
   before = copy @attempt.night
   play(:tick)
-  if before.stage == :evening and @attempt.night.stage == :lurking { stop_clock(:midnight) }
+  if before.stage == :evening and @attempt.night.stage == :lurking { reset_clock(:midnight) }
 
   // A squeal is voiced as it begins, since it may be over, or the night may, before the next round.
   if has_new_squealer(before, @attempt.night) or @attempt.night.tick % ticks_between_wheeks == 0 {

@@ -1,6 +1,7 @@
 // What's in view in a small window, where the controls stay fixed over whatever scrolls.
 import test_tabs { BoundingBox, BrowserTab, becomes_true, css, open_blank_tab, wait }
-import ./helpers { Silence, card_title }
+import ./helpers { Silence, card_title, clock, play_until_midnight }
+import ./rules/levels
 import ./synth { Synth }
 
 with test_tabs, Synth = Silence {}
@@ -117,4 +118,54 @@ test "in any window, every card is in view, and so is the game when it goes" {
     if title == "Wheeked!" { break }
     expect is_in_view(tab, css(".house"), height) and is_in_view(tab, css(".strip"), height)
   }
+}
+
+test "looking back, the strip, a visit, the choices and every pig's figures are in view" {
+  set_time_limit(120s)
+  tab = open_at(390, 664)
+  tab.click("Night 6: Full House, 0 stars")
+  tab.click("Begin the evening")
+  play_until_midnight(tab, levels.solution(:full_house))
+  tab.press("escape")
+  tab.click("Look back")
+  tab.type("Minute", "0")
+  for (width, height) in windows {
+    tab.resize(width, height)
+    expect_in_window(
+      tab,
+      ".house, .night-strip, #visit-0, .choices button, .gauge, .mind",
+      width,
+      height,
+    )
+    expect_clear_of(tab, ".night-strip, #visit-0, .mind", ".controls")
+    expect not tab.overflows_horizontally(css("html"))
+  }
+}
+
+test "a finger drags to a minute on the strip, picks a visit, and plays on" {
+  set_time_limit(120s)
+  tab = open_blank_tab()
+  tab.add_touch_screen()
+  tab.resize(390, 664)
+  tab.visit("/")
+  tab.set_frame_rate(10)
+  tab.tap("Begin the evening")
+  helpers.play_moves(tab, [:feed(13), :peek(23), :feed(43)])
+  helpers.wait_until(tab, 50)
+  tab.tap("Pause")
+  tab.tap("Look back")
+
+  // The strip runs to ten o'clock, so 9:30 is in the middle of it.
+  lanes = css(".lanes")
+  width = tab.bounding_box(lanes).width
+  tab.finger_down(lanes, width * 50.0 / 60.0, 20.0)
+  tab.finger_move(lanes, width * 0.6, 20.0)
+  tab.finger_move(lanes, width * 0.5, 20.0)
+  tab.finger_up()
+  expect clock(tab) == "9:30 pm"
+  tab.tap(css("#visit-1"))
+  expect clock(tab) == "9:18 pm"
+  tab.tap("Play from here")
+  wait(1s)
+  expect clock(tab) == "9:20 pm"
 }

@@ -28,6 +28,7 @@
 
 .choices { display: flex; gap: 0.4rem }
 .choices button { flex: auto; min-height: 2.75rem; padding-inline: 0.4rem; background: var(--line); font-weight: 700 }
+.choices .go { background: #bfe6ec; color: #14233a }
 .choices button:hover { filter: brightness(1.1) }
 
 .gauge { display: grid; grid-template-columns: minmax(0, 1fr); gap: 0.35rem; min-width: 0 }

@@ -2,18 +2,19 @@
 import icons { Icon }
 import ../game
 import ../rules/night { Night, raid_ticks, toss_ticks }
-import ../rules/time { midnight }
+import ../rules/time { EveningMinute, midnight }
 
 pub view Controls() {
   <div class="controls">
     <Lettuce left={game.night.leaves_left} bought={game.night.leaves_bought}/>
-    if game.is_looking_back { <LookBackButtons/> } else { <HoldButton/> }
+    if game.picked is some(minute) { <LookBackButtons minute={minute}/> } else { <HoldButton/> }
     <BabyMeter unrest={game.night.baby.unrest()}/>
   </div>
 }
 
-view LookBackButtons() {
+view LookBackButtons(minute: EveningMinute) {
   <div class="choices">
+    <button class="go" disabled={game.night.is_over()} on.click={game.play_from(minute)}>"Play from here"</button>
     <button on.click={game.stop_looking()}>"Never mind"</button>
   </div>
 }

@@ -64,6 +64,7 @@ pub view NightStrip() {
 fn hint(minute: EveningMinute) -> Text {
   tick = minute * ticks_per_minute
   if game.night.tick != tick { return "The fridge was open at {clock_face(tick)}." }
+  if game.night.is_over() { return "The baby has just woken. Pick an earlier minute." }
   "Pick a minute, or a visit."
 }
 

@@ -1,0 +1,104 @@
+// Playing on from a minute that's been picked.
+import test_tabs { css, wait }
+import ./helpers {
+  Silence, begin_night, card_title, clock, hold, hold_button, hurry_downstairs, is_open,
+  look_back_at, paused_after_three_visits, play_moves, readings, ready_to_raid, visit_lines,
+  wait_until,
+}
+import ./rules/levels { Move }
+import ./synth { Synth }
+
+with test_tabs, Synth = Silence {}
+
+test "playing from a minute when the fridge was open drops that visit, and all that came after" {
+  tab = paused_after_three_visits()
+  look_back_at(tab, 14)
+  expect readings(tab) == ["9:13 pm", "100", "0", "6 of 6"]
+  expect tab.count(css(".in-ear.sound-kettle")) == 1
+  tab.click("Play from here")
+  expect tab.is_focused(hold_button) and not is_open(tab)
+  expect tab.has_text(css(".coach"), "That’s the kettle!")
+  wait_until(tab, 50)
+  tab.press("escape")
+  expect readings(tab) == ["9:50 pm", "100", "0", "6 of 6"]
+  tab.click("Look back")
+  expect visit_lines(tab) == [] and tab.count(css(".noise")) == 2
+}
+
+test "a night that woke the baby can be taken up in mid-squeal, and won with every star" {
+  set_time_limit(120s)
+  tab = begin_night(1)
+  play_moves(tab, [:feed(13)] + List.filled_by(10, i => Move.peek(23 + 2 * i)))
+  wait(3s)
+  expect card_title(tab) == "The baby’s awake" and clock(tab) == "9:41 pm"
+  look_back_at(tab, 24)
+  tab.click("Play from here")
+  expect tab.texts(css(".wheek")) == ["WHEEK!"] and tab.count(css(".in-ear.sound-fridge")) == 1
+  expect readings(tab) == ["9:24 pm", "100", "40", "5 of 6"]
+  wait_until(tab, 27)
+  expect readings(tab) == ["9:27 pm", "60", "40", "5 of 6"]
+  play_moves(tab, [:feed(43), :peek(53), :peek(60), :raid(182)])
+  expect tab.count(css(".stars .earned")) == 3 and tab.texts(css(".lettuce b")) == ["4 of 6"]
+}
+
+test "going back puts a leaf back in the fridge, and takes its lessons off the graphs" {
+  set_time_limit(120s)
+  tab = begin_night(2)
+  play_moves(tab, [:feed(21), :peek(31), :feed(81), :peek(91), :feed(141), :peek(151), :feed(163)])
+  wait_until(tab, 180)
+  tab.click("Look back")
+  expect tab.texts(css("#visit-6 > *"))
+    == ["11:43 pm · Feed · 1 leaf", "Biscuit: fridge 40 to 64", "Mabel: fridge 37 to 20"]
+  tab.type("Minute", "160")
+  tab.click("Play from here")
+  expect tab.texts(css(".mind .sound-fridge b")) == ["40", "37"]
+  expect tab.texts(css(".lettuce b")) == ["1 of 7"]
+  play_moves(tab, [:raid(182)])
+  expect card_title(tab) == "Wheeked!"
+  curve = tab.attribute(css("#mind-mabel .curve.sound-fridge"), "d") else ""
+  expect curve.ends_with("V63H1440")
+}
+
+test "playing from midnight brings up the Midnight card, even from a raid that's paused or won" {
+  tab = ready_to_raid()
+  tab.key_down("space")
+  wait(each(3s, 9s))
+  tab.press("escape")
+  tab.click("Look back")
+  tab.click("Play from here")
+  wait(2s)
+  expect card_title(tab) == "Midnight" and clock(tab) == "12:00 am" and not is_open(tab)
+  tab.click("Creep downstairs")
+  tab.key_up("space")
+  hold(tab, 8200ms)
+  expect card_title(tab) == "Cake, in perfect silence"
+}
+
+test "playing on is unhurried and shuts the door, whatever was going on at the pause" {
+  tab = begin_night(1)
+  wait_until(tab, 20)
+  if each(false, true) { tab.click("Hurry to midnight") } else { tab.key_down("space") }
+  wait(500ms)
+  tab.press("escape")
+  look_back_at(tab, 5)
+  tab.press_in("Play from here", "enter")
+  wait(2200ms)
+  expect clock(tab) == "9:10 pm" and not is_open(tab)
+}
+
+// Squealing from tick 2 fills the meter of 300 on tick 152, just as the clock turns to 9:19.
+test "there's no playing on from the very moment that the baby woke" {
+  tab = begin_night(1)
+  tab.set_frame_rate(20)
+  wait(125ms)
+  for _ in 0..10 {
+    tab.press("space")
+    wait(1s)
+  }
+
+  tab.click("Look back")
+  expect clock(tab) == "9:19 pm" and tab.texts(css(".baby b")) == ["Awake!"]
+  expect tab.is_disabled("Play from here")
+  tab.click("A minute earlier")
+  expect tab.is_enabled("Play from here")
+}
