@@ -182,7 +182,7 @@ fn finish_if_over() {
   speaker.play_ending(ending)
   @is_hurrying = false
   @part_tick = 0.0
-  progress.award(@level, stars(@attempt.night).size)
+  progress.award(@level, stars(@attempt.night).size, not @attempt.has_gone_back)
 }
 
 fn play(step: Step) {

@@ -39,6 +39,7 @@ test "a night that woke the baby can be taken up in mid-squeal, and won with eve
   expect readings(tab) == ["9:27 pm", "60", "40", "5 of 6"]
   play_moves(tab, [:feed(43), :peek(53), :peek(60), :raid(182)])
   expect tab.count(css(".stars .earned")) == 3 and tab.texts(css(".lettuce b")) == ["4 of 6"]
+  expect tab.count(css(".one-go, nav .mark")) == 0
 }
 
 test "going back puts a leaf back in the fridge, and takes its lessons off the graphs" {

@@ -1,5 +1,8 @@
 import test_tabs { BrowserTab, css, open_tab, wait }
-import ./helpers { Silence, begin, card_title, clock, hold, play_until_midnight, ready_to_raid }
+import ./helpers {
+  Silence, begin, begin_night, card_title, clock, hold, hurry_downstairs, look_back_at, play_moves,
+  play_until_midnight, ready_to_raid, wait_until,
+}
 import ./rules/levels { Move }
 import ./synth { Synth }
 
@@ -18,7 +21,7 @@ test "stars outlast a reload, which opens the first night that's still to be won
 test "a worse win doesn't take stars away" {
   tab = ready_to_raid()
   hold(tab, 6200ms)
-  tab.click("Night 1: The Kettle, 3 stars")
+  tab.click("Night 1: The Kettle, 3 stars, in one go")
   tab.click("Begin the evening")
   noise: List<Move> = [:peek(0), :peek(4), :peek(8)]
   play_until_midnight(tab, noise + levels.solution(:kettle))
@@ -54,4 +57,85 @@ test "stars that were saved for each of the six nights are still found" {
   tab.store(:local, "progress", "\{\"stars\":\{\"{names[number - 1]}\":2}}")
   tab.reload()
   expect lit_stars(tab) == 2 and tab.count(css("nav button:nth-of-type({number}) .lit")) == 2
+}
+
+fn first_button(tab: BrowserTab) -> Text { tab.name_of(css("nav button:first-of-type")) }
+
+// The marks on the ending card, and on the nights' buttons.
+fn marks(tab: BrowserTab) -> (Int, Int) { (tab.count(css(".one-go")), tab.count(css("nav .mark"))) }
+
+test "only looking keeps the mark, and a later loss takes nothing away" {
+  set_time_limit(120s)
+  tab = begin_night(1)
+  play_moves(tab, [:feed(13), :peek(23), :feed(43), :peek(53), :peek(60)])
+  wait_until(tab, 180)
+  look_back_at(tab, 30)
+  tab.press("escape")
+  play_moves(tab, [:raid(182)])
+  expect tab.count(css(".stars .earned")) == 3 and marks(tab) == (1, 1)
+  look_back_at(tab, 5)
+  tab.click("Play from here")
+  hurry_downstairs(tab)
+  hold(tab, 3s)
+  expect card_title(tab) == "Wheeked!" and marks(tab) == (0, 1)
+  tab.reload()
+  expect first_button(tab) == "Night 1: The Kettle, 3 stars, in one go" and marks(tab) == (0, 1)
+}
+
+test "a win after going back has no mark, until a win in one go, however few its stars" {
+  set_time_limit(120s)
+  tab = ready_to_raid()
+  tab.press("escape")
+  look_back_at(tab, 178)
+  tab.click("Play from here")
+  play_moves(tab, [:raid(182)])
+  expect tab.count(css(".stars .earned")) == 3 and marks(tab) == (0, 0)
+  tab.reload()
+  tab.click("Night 1: The Kettle, 3 stars")
+  tab.click("Begin the evening")
+  noise: List<Move> = [:peek(0), :peek(4), :peek(8)]
+  play_until_midnight(tab, noise + levels.solution(:kettle))
+  hold(tab, 8200ms)
+  expect tab.count(css(".stars .earned")) == 2 and marks(tab) == (1, 1) and lit_stars(tab) == 3
+}
+
+type Route = nine_o_clock | open_since_nine | early_visit | start_over
+
+test "starting again from nine by any route is a fresh try" {
+  set_time_limit(120s)
+  tab = begin_night(1)
+  play_moves(tab, [:feed(0), :peek(13)])
+  tab.press("escape")
+  look_back_at(tab, 10)
+  tab.click("Play from here")
+  tab.press("escape")
+  route = each(Route.all)
+  tab.click(if route == :start_over { "Start over" } else { "Look back" })
+  match route {
+    :nine_o_clock => tab.type("Minute", "0")
+    :open_since_nine => tab.type("Minute", "2")
+    :early_visit => tab.click(css("#visit-0"))
+    :start_over => {}
+  }
+
+  tab.click(if route == :start_over { "Begin the evening" } else { "Play from here" })
+  play_until_midnight(tab, levels.solution(:kettle))
+  hold(tab, 8200ms)
+  expect marks(tab) == (1, 1)
+}
+
+test "a night that was won before there was a way back has the mark, and keeps it" {
+  tab = open_tab("/")
+  tab.store(:local, "progress", "\{\"stars\":\{\"cuckoo\":2}}")
+  tab.reload()
+  expect tab.is_visible("Night 2: The Cuckoo, 2 stars, in one go") and marks(tab) == (0, 1)
+  tab.click("Begin the evening")
+  play_until_midnight(tab, levels.solution(:kettle))
+  tab.press("escape")
+  tab.click("Look back")
+  tab.click("Play from here")
+  play_moves(tab, [:raid(182)])
+  tab.reload()
+  expect first_button(tab) == "Night 1: The Kettle, 3 stars"
+  expect tab.is_visible("Night 2: The Cuckoo, 2 stars, in one go") and marks(tab) == (0, 1)
 }

@@ -40,6 +40,8 @@ kbd { border-color: #fff6; background: none; color: inherit }
 .stars li { display: flex; gap: 0.45rem; align-items: center; margin: 0; color: #75677a }
 .stars .earned { color: inherit; font-weight: 600 }
 .earned :global(svg) { fill: #ffc93c; color: #b97c00 }
+.one-go { display: flex; gap: 0.45rem; align-items: center; font-weight: 700 }
+.one-go :global(svg) { fill: var(--lettuce); color: #4a7d2c }
 
 @media (max-width: 34rem), (max-height: 30rem) {
   .note { gap: 0.35rem; width: 100%; padding: 0.7rem 0.8rem }

@@ -98,6 +98,9 @@ view EndingCard(ending: Ending) {
   <Card title={story.headline(ending)}>
     <p>{story.account(game.night, ending)}</p>
     if ending == :snack { <Stars earned={stars(game.night)}/> }
+    if ending == :snack and not game.attempt.has_gone_back {
+      <p class="one-go"><Icon name={icons.zap}/>"In one go"</p>
+    }
     if ending is :squealed | :baby_woke { <p class="tip"><b>"Tip: "</b> {tip(game.level)}</p> }
     <footer>
       if @next is some(level) {

@@ -1,6 +1,7 @@
 // The night so far, on which to pick a minute or a visit.
 import icons { Icon }
 import ../game
+import ../progress
 import ../rules/story
 import ../rules/time { EveningMinute, clock_face, latest_minute, ticks_per_hour, ticks_per_minute }
 import ../rules/visits { Kind, Visit, visits_in }
@@ -65,7 +66,9 @@ fn hint(minute: EveningMinute) -> Text {
   tick = minute * ticks_per_minute
   if game.night.tick != tick { return "The fridge was open at {clock_face(tick)}." }
   if game.night.is_over() { return "The baby has just woken. Pick an earlier minute." }
-  "Pick a minute, or a visit."
+  if minute == 0 { return "Playing from here is a fresh try." }
+  if game.attempt.has_gone_back or progress.has_mark(game.level) { return "Pick a minute, or a visit." }
+  "Pick a minute. If you play on, it’s not “in one go”."
 }
 
 // Neighbors go on alternate rows, so that one never hides the next.

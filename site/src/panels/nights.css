@@ -1,6 +1,7 @@
 nav { display: flex; gap: 0.3rem }
 
 button {
+  position: relative;
   display: grid;
   flex: 1;
   justify-items: center;
@@ -17,6 +18,7 @@ button:hover { color: var(--ink) }
 button[aria-current="step"] { box-shadow: inset 0 0 0 2px #bfe6ec; color: var(--ink) }
 .pips { color: var(--line); font-size: 0.65rem }
 .lit { color: #ffc93c }
+.mark { position: absolute; top: 0.2rem; right: 0.1rem; width: 0.75rem; height: 0.75rem; color: var(--lettuce); fill: currentColor }
 
 @media (max-width: 34rem) {
   nav { flex-basis: 100%; gap: 0.2rem; min-width: 0 }

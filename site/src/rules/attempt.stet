@@ -13,6 +13,8 @@ pub type Attempt {
   pub readonly night: Night,
   pub readonly diary: List<Entry> = [],
   pub readonly steps: List<Step> = [],
+  // Going back to nine o'clock is a fresh try, and doesn't count.
+  pub readonly has_gone_back: Bool = false,
   // There's one for each minute from nine o'clock, up to midnight.
   bookmarks: List<Bookmark>,
 }
@@ -54,6 +56,7 @@ pub fn Attempt.back_at(self, minute: EveningMinute) -> Attempt {
     night: bookmark.night,
     diary: @diary[..bookmark.entries],
     steps: @steps[..bookmark.steps],
+    has_gone_back: kept > 0,
     bookmarks: @bookmarks[..kept + 1],
   }
 }
