@@ -31,6 +31,7 @@ test "a night that woke the baby can be taken up in mid-squeal, and won with eve
   play_moves(tab, [:feed(13)] + List.filled_by(10, i => Move.peek(23 + 2 * i)))
   wait(3s)
   expect card_title(tab) == "The baby’s awake" and clock(tab) == "9:41 pm"
+  expect tab.count(css(".hindsight")) == 0 and not tab.is_visible("Back to midnight")
   look_back_at(tab, 24)
   tab.click("Play from here")
   expect tab.texts(css(".wheek")) == ["WHEEK!"] and tab.count(css(".in-ear.sound-fridge")) == 1
@@ -55,7 +56,8 @@ test "going back puts a leaf back in the fridge, and takes its lessons off the g
   expect tab.texts(css(".mind .sound-fridge b")) == ["40", "37"]
   expect tab.texts(css(".lettuce b")) == ["1 of 7"]
   play_moves(tab, [:raid(182)])
-  expect card_title(tab) == "Wheeked!"
+  expect tab.texts(css(".hindsight"))
+    == ["No minute would have won. Mabel wasn’t fooled at midnight."]
   curve = tab.attribute(css("#mind-mabel .curve.sound-fridge"), "d") else ""
   expect curve.ends_with("V63H1440")
 }
@@ -102,4 +104,48 @@ test "there's no playing on from the very moment that the baby woke" {
   expect tab.is_disabled("Play from here")
   tab.click("A minute earlier")
   expect tab.is_enabled("Play from here")
+}
+
+test "a lost raid says when it should have begun, and going back to midnight can win it" {
+  set_time_limit(120s)
+  tab = begin_night(3)
+  play_moves(tab, [
+    :feed(74), :peek(83), :peek(101), :feed(134), :peek(144), :peek(162), :raid(181),
+  ])
+  expect clock(tab) == "12:03 am" and tab.has_text(css(".note h2 + p"), "Mabel heard")
+  expect tab.texts(css(".hindsight"))
+    == ["A raid would have won if you’d begun it from 12:11 to 12:47."]
+  tab.click("Back to midnight")
+  expect card_title(tab) == "Midnight" and tab.texts(css(".lettuce b")) == ["2 of 6"]
+  expect tab.texts(css("#mind-mabel .sound-pipes b")) == ["25"]
+  play_moves(tab, [:raid(218)])
+  expect tab.count(css(".stars .earned")) == 3 and tab.count(css(".one-go, nav .mark")) == 0
+  expect tab.count(css(".hindsight")) == 0 and not tab.is_visible("Back to midnight")
+}
+
+test "letting go and dozing off get the winning minutes too" {
+  tab = ready_to_raid()
+  if each(false, true) { hold(tab, 1s) } else { wait(24s) }
+  wait(3s)
+  expect tab.texts(css(".hindsight"))
+    == ["A raid would have won if you’d begun it from 12:00 to 12:59."]
+  tab.click("Back to midnight")
+  expect card_title(tab) == "Midnight" and clock(tab) == "12:00 am"
+}
+
+// Squealing from tick 1290 fills the meter on tick 1440.
+test "a baby that wakes on the stroke of midnight leaves no midnight to go back to" {
+  set_time_limit(120s)
+  tab = begin_night(1)
+  wait_until(tab, 161)
+  wait(100ms)
+  for _ in 0..10 {
+    tab.press("space")
+    wait(1s)
+  }
+
+  expect card_title(tab) == "The baby’s awake" and clock(tab) == "12:00 am"
+  expect tab.texts(css(".hindsight"))
+    == ["No minute would have won. Biscuit wasn’t fooled at midnight."]
+  expect tab.is_visible("Look back") and not tab.is_visible("Back to midnight")
 }

@@ -28,6 +28,7 @@
 
 h2 { margin: 0; color: inherit; font: 700 1.35rem/1.15 var(--font-heading) }
 p { margin: 0; font-size: 0.9rem; line-height: 1.45 }
+.hindsight { font-weight: 700 }
 footer { display: flex; flex-wrap: wrap; gap: 0.5rem; margin-top: 0.2rem }
 
 button { border: 2px solid #33263a; background: none; color: #33263a; font-weight: 700; outline-color: #c2334d }

@@ -4,6 +4,7 @@ import ../game
 import ../rules/levels { Star, stars, tip }
 import ../rules/night { Ending }
 import ../rules/story
+import ../rules/time { midnight_minute }
 
 pub view Cards() {
   if game.night.stage is :over(ending) {
@@ -94,6 +95,7 @@ view MidnightCard() {
 
 view EndingCard(ending: Ending) {
   live next = if ending == :snack { game.level.next() } else { none }
+  live lost_from = if ending == :snack { none } else { game.attempt.at_midnight() }
 
   <Card title={story.headline(ending)}>
     <p>{story.account(game.night, ending)}</p>
@@ -101,6 +103,7 @@ view EndingCard(ending: Ending) {
     if ending == :snack and not game.attempt.has_gone_back {
       <p class="one-go"><Icon name={icons.zap}/>"In one go"</p>
     }
+    if @lost_from is some(night) { <p class="hindsight">{story.post_mortem(night)}</p> }
     if ending is :squealed | :baby_woke { <p class="tip"><b>"Tip: "</b> {tip(game.level)}</p> }
     <footer>
       if @next is some(level) {
@@ -110,6 +113,10 @@ view EndingCard(ending: Ending) {
         <button class="go" autofocus on.click={game.choose(game.level)}>
           if ending == :snack { "Play it again" } else { "Try again" }
         </button>
+      }
+      // A baby that woke on the stroke of midnight leaves no midnight to go back to.
+      if @lost_from?.stage == :lurking {
+        <button on.click={game.play_from(midnight_minute)}>"Back to midnight"</button>
       }
       <LookBackButton/>
     </footer>

@@ -1,7 +1,7 @@
 // One try at a night, with all that's been done in it, so that the clock can be turned back.
 import ./diary { Entry, events_between }
 import ./night { Night, Setup }
-import ./time { EveningMinute, latest_minute, midnight, ticks_per_minute }
+import ./time { EveningMinute, latest_minute, midnight, midnight_minute, ticks_per_minute }
 
 // The door opens, the door shuts, or a tick goes by.
 pub type Step = open | shut | tick
@@ -43,6 +43,8 @@ fn after_step(take night: Night, step: Step) -> Night {
 
   night
 }
+
+pub fn Attempt.at_midnight(self) -> Night? { @bookmarks.get(midnight_minute)?.night }
 
 // The attempt as it stood when the clock reached this minute, before any press in it. If the fridge
 // was open then, it's as it stood at the latest earlier minute when the fridge was shut.

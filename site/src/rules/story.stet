@@ -1,4 +1,5 @@
 // What a visit taught and how a night ended, in words.
+import ./hindsight { Stretch, winning_stretches }
 import ./night { Ending, Night }
 import ./pig { Character, Pig }
 import ./sound { Sound }
@@ -31,6 +32,28 @@ pub fn account(night: Night, ending: Ending) -> Text {
     :let_go => "The cake is right at the back. Keep holding until the button has filled."
     :dozed_off => "One o’clock came, and you never opened the fridge."
   }
+}
+
+pub fn post_mortem(at_midnight: Night) -> Text {
+  stretches = winning_stretches(at_midnight)
+  if not stretches.is_empty() { return "A raid would have won if you’d begun it {when(stretches)}." }
+  names = at_midnight.pigs.filter(pig => not pig.is_fooled()).map(pig => "{pig.character.label}")
+  if names.is_empty() { return "No minute would have won." }
+  verb = if names.size == 1 { "wasn’t" } else { "weren’t" }
+  "No minute would have won. {series(names, "and")} {verb} fooled at midnight."
+}
+
+pub fn when(stretches: [Stretch]) -> Text {
+  phrases = stretches.map(stretch => {
+    (first, last) = ("12:{stretch.first.zero_pad(2)}", "12:{stretch.last.zero_pad(2)}")
+    if first == last { "at {first}" } else { "from {first} to {last}" }
+  })
+  series(phrases, "or")
+}
+
+fn series(words: [Text], conjunction: Str) -> Text {
+  last = words.size - 1
+  if last == 0 { words[0] } else { "{words[..last].join(", ")} {conjunction} {words[last]}" }
 }
 
 fn testimony(pig: Pig) -> Text {
