@@ -1,7 +1,7 @@
 /* The house is as wide as it can be while the button still fits in the window. */
 main {
   display: grid;
-  grid-template-columns: minmax(0, clamp(26rem, (100dvh - 17.25rem) * 1.96, 72rem)) var(--aside-width, 19rem);
+  grid-template-columns: minmax(0, clamp(26rem, (100dvh - 17.25rem) * 1.96, 72rem)) min(var(--aside-width, 19rem), 47vw);
   gap: 0.5rem 1.25rem;
   justify-content: center;
   padding: 0.75rem 1.25rem;
@@ -32,7 +32,7 @@ h1 { margin: 0 auto 0 0; font: italic 700 1.6rem var(--font-heading) }
 }
 
 /* In one column, the button stays under the thumb while the rest scrolls. */
-@media (max-width: 56rem) and (orientation: portrait), (max-width: 40rem) {
+@media (max-width: 56rem) and (orientation: portrait), (max-width: 38rem) {
   main { grid-template-columns: minmax(0, 1fr); gap: 0.3rem; padding: 0.35rem 0.6rem 0 }
   h1 { font-size: 1.4rem }
   .play { display: contents }
@@ -64,7 +64,7 @@ h1 { margin: 0 auto 0 0; font: italic 700 1.6rem var(--font-heading) }
   .looking-back .stage { max-width: max(11rem, (100dvh - 16.8rem) * 1.96) }
 }
 
-@media (max-width: 56rem) and (orientation: portrait), (max-width: 40rem) {
+@media (max-width: 56rem) and (orientation: portrait), (max-width: 38rem) {
   .looking-back header { display: none }
   .looking-back .stage { max-width: max(8rem, (72dvh - 21.5rem) * 1.96) }
 }

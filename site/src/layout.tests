@@ -45,8 +45,8 @@ fn expect_clear_of(tab: BrowserTab, selector: Str, cover: Str) {
 }
 
 const windows = [
-  (320, 568), (360, 640), (390, 664), (390, 700), (390, 844), (740, 360), (800, 380), (1024, 600),
-  (1280, 720),
+  (320, 568), (360, 640), (390, 664), (390, 700), (390, 844), (640, 360), (667, 375), (740, 360),
+  (800, 380), (1024, 600), (1280, 720),
 ]
 
 test "during play, the controls, every pig's figures and the sounds' names are in view" {
@@ -114,6 +114,8 @@ test "in any window, every card is in view, and so is the game when it goes" {
     expect becomes_true(10s, () => card_title(tab) == title)
     wait(1100ms)
     expect is_in_view(tab, css(".note h2"), height) and is_in_view(tab, css(".note .go"), height)
+    expect_in_window(tab, ".note button", width, height)
+    expect_clear_of(tab, ".note button", ".controls")
     tab.press("enter")
     if title == "Wheeked!" { break }
     expect is_in_view(tab, css(".house"), height) and is_in_view(tab, css(".strip"), height)
@@ -138,6 +140,7 @@ test "looking back, the strip, a visit, the choices and every pig's figures are 
       height,
     )
     expect_clear_of(tab, ".night-strip, #visit-0, .mind", ".controls")
+    expect_clear_of(tab, ".choices button", ".baby")
     expect not tab.overflows_horizontally(css("html"))
   }
 }

@@ -106,6 +106,7 @@ test "from an ending, midnight is the latest minute, and the bars stand in for t
   ending = tab.screen()
   tab.click("Look back")
   expect visit_lines(tab) == ["12:10 am · Raid · 0 leaves", "Taught nothing"]
+  expect tab.value("Minute") == "180"
   tab.type("Minute", "0")
   tab.click(css("#visit-0"))
   expect clock(tab) == "12:00 am" and tab.texts(css(".baby b")) == ["Fast asleep"]

@@ -48,7 +48,8 @@ kbd { border-color: #fff6; background: none; color: inherit }
   .note { gap: 0.35rem; width: 100%; padding: 0.7rem 0.8rem }
   h2 { font-size: 1.15rem }
   p { font-size: 0.8rem; line-height: 1.35 }
-  button { padding-inline: 0.6rem; font-size: 0.85rem }
+  footer { gap: 0.4rem }
+  button { padding-inline: 0.5rem; font-size: 0.8rem }
 }
 
 @keyframes stick { from { opacity: 0; scale: 1.06 } }

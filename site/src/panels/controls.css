@@ -27,7 +27,7 @@
 .hold.held { translate: 0 4px; box-shadow: 0 1px 0 #5f8794 }
 
 .choices { display: flex; gap: 0.4rem }
-.choices button { flex: auto; min-height: 2.75rem; padding-inline: 0.4rem; background: var(--line); font-weight: 700 }
+.choices button { flex: auto; min-width: 0; min-height: 2.75rem; padding: 0.2rem 0.4rem; line-height: 1.15; white-space: normal; background: var(--line); font-weight: 700 }
 .choices .go { background: #bfe6ec; color: #14233a }
 .choices button:hover { filter: brightness(1.1) }
 
@@ -58,12 +58,12 @@
 @media (max-height: 30rem) {
   .controls { grid-template-columns: 1fr minmax(0, 1.5fr) 1fr; gap: 0.6rem }
   .hold { padding: 0.35rem }
-  .hold strong { font-size: 1.05rem }
+  .hold strong { font-size: clamp(0.85rem, 2.1vw, 1.05rem) }
   .hold small, .gauge p { font-size: 0.7rem }
   .choices button { font-size: 0.75rem }
 }
 
-@media (max-width: 56rem) and (orientation: portrait), (max-width: 40rem) {
+@media (max-width: 56rem) and (orientation: portrait), (max-width: 38rem) {
   .controls {
     position: sticky;
     bottom: 0;

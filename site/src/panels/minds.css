@@ -84,14 +84,14 @@ hgroup p { color: var(--dim); font-size: 0.75rem; line-height: 1.2 }
   .minds:has(.mind:nth-of-type(4)) { grid-template-columns: 1fr 1fr; --well-height: clamp(1.3rem, 50dvh - 8rem, 5.5rem) }
 }
 
-@media (max-width: 56rem) and (orientation: portrait), (max-width: 40rem) {
+@media (max-width: 56rem) and (orientation: portrait), (max-width: 38rem) {
   .minds { --well-height: 3.6rem }
   .minds:has(.mind:nth-of-type(4)) { --well-height: clamp(1.3rem, 14dvh - 3.6rem, 3.6rem) }
   .minds { grid-template-columns: repeat(auto-fit, minmax(9rem, 1fr)); gap: 0.3rem }
 }
 
 /* In a small window, a card drops its portrait and keeps every figure. */
-@media (max-width: 56rem) and (orientation: portrait), (max-width: 40rem), (max-height: 42rem) {
+@media (max-width: 56rem) and (orientation: portrait), (max-width: 38rem), (max-height: 42rem) {
   .mind { grid-template-columns: minmax(0, 1fr); gap: 0.2rem; padding: 0.2rem 0.25rem 0.15rem; border-radius: 0.7rem }
   .who { gap: 0.2rem }
   .mind:not(:only-of-type) .who > svg { display: none }
