@@ -14,7 +14,9 @@ pub view Controls() {
 
 view LookBackButtons(minute: EveningMinute) {
   <div class="choices">
-    <button class="go" disabled={game.night.is_over()} on.click={game.play_from(minute)}>"Play from here"</button>
+    <button class="go" disabled={game.night.is_over()} on.click={game.play_from(minute)}>
+      "Play from here"
+    </button>
     <button on.click={game.stop_looking()}>"Never mind"</button>
   </div>
 }

@@ -67,7 +67,10 @@ fn hint(minute: EveningMinute) -> Text {
   if game.night.tick != tick { return "The fridge was open at {clock_face(tick)}." }
   if game.night.is_over() { return "The baby has just woken. Pick an earlier minute." }
   if minute == 0 { return "Playing from here is a fresh try." }
-  if game.attempt.has_gone_back or progress.has_mark(game.level) { return "Pick a minute, or a visit." }
+  if game.attempt.has_gone_back or progress.has_mark(game.level) {
+    return "Pick a minute, or a visit."
+  }
+
   "Pick a minute. If you play on, it’s not “in one go”."
 }
 

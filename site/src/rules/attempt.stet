@@ -18,13 +18,39 @@ pub type Attempt {
   // There's one for each minute from nine o'clock, up to midnight.
   bookmarks: List<Bookmark>,
 }
+  // However often it has gone back, the night is what the kept steps make of its beginning.
+  claim @night == played_through(@bookmarks[0].night, @steps)
+  claim @bookmarks.size == min(@night.tick, midnight) / ticks_per_minute + 1
+  claim @bookmarks[0].steps == 0 and @bookmarks[0].night.held is none
+  // Each bookmark was made as the clock turned to its minute, and so before any press in it.
+  claim every minute, bookmark in @bookmarks {
+    bookmark.night.tick == minute * ticks_per_minute
+      and bookmark.steps <= @steps.size
+      and bookmark.night == played_through(@bookmarks[0].night, @steps[..bookmark.steps])
+      and (bookmark.steps == 0
+        or played_through(@bookmarks[0].night, @steps[..bookmark.steps - 1]).tick
+          < bookmark.night.tick)
+  }
+  claim every later, bookmark in @bookmarks {
+    every earlier in 0..later { @bookmarks[earlier].steps <= bookmark.steps }
+  }
+
+spec fn played_through(start: Night, steps: [Step]) -> Night {
+  last = steps.last() else return start
+  after_step(played_through(start, steps[..steps.size - 1]), last)
+}
 
 pub fn Attempt.new(setup: Setup) -> Attempt {
+  claim result.night == Night(setup) and result.steps.is_empty() and not result.has_gone_back
+
   night = Night(setup)
   Attempt { night, bookmarks: [Bookmark { night, steps: 0, entries: 0 }] }
 }
 
 pub fn Attempt.play(edit self, step: Step) {
+  claim @steps == old @steps + [step] and @night == after_step(old @night, step)
+  claim @bookmarks[0] == old @bookmarks[0] and @has_gone_back == old @has_gone_back
+
   before = copy @night
   @night = after_step(before, step)
   @steps.push(step)
@@ -34,7 +60,7 @@ pub fn Attempt.play(edit self, step: Step) {
   }
 }
 
-fn after_step(take night: Night, step: Step) -> Night {
+pub fn after_step(take night: Night, step: Step) -> Night {
   match step {
     :open => night.open_fridge()
     :shut => night.shut_fridge()
@@ -44,12 +70,22 @@ fn after_step(take night: Night, step: Step) -> Night {
   night
 }
 
-pub fn Attempt.at_midnight(self) -> Night? { @bookmarks.get(midnight_minute)?.night }
+pub fn Attempt.at_midnight(self) -> Night? {
+  claim (result is none) == (@night.tick < midnight)
+  claim if result is some(night) { night.tick == midnight }
+
+  @bookmarks.get(midnight_minute)?.night
+}
 
 // The attempt as it stood when the clock reached this minute, before any press in it. If the fridge
 // was open then, it's as it stood at the latest earlier minute when the fridge was shut.
 pub fn Attempt.back_at(self, minute: EveningMinute) -> Attempt {
   require minute <= latest_minute(@night.tick)
+  spec used = result.bookmarks.size - 1
+  claim used <= minute and result.night == @bookmarks[used].night and result.night.held is none
+  claim every later in used + 1..=minute { @bookmarks[later].night.held is not none }
+  claim result.steps == @steps[..@bookmarks[used].steps] and result.bookmarks[0] == @bookmarks[0]
+  claim result.has_gone_back == (result.night.tick > 0)
 
   kept = @bookmarks[..minute + 1].find_last_where(bookmark => bookmark.night.held is none)
     else panic("the fridge is shut at nine o’clock")

@@ -36,7 +36,10 @@ pub fn account(night: Night, ending: Ending) -> Text {
 
 pub fn post_mortem(at_midnight: Night) -> Text {
   stretches = winning_stretches(at_midnight)
-  if not stretches.is_empty() { return "A raid would have won if you’d begun it {when(stretches)}." }
+  if not stretches.is_empty() {
+    return "A raid would have won if you’d begun it {when(stretches)}."
+  }
+
   names = at_midnight.pigs.filter(pig => not pig.is_fooled()).map(pig => "{pig.character.label}")
   if names.is_empty() { return "No minute would have won." }
   verb = if names.size == 1 { "wasn’t" } else { "weren’t" }
@@ -48,6 +51,7 @@ pub fn when(stretches: [Stretch]) -> Text {
     (first, last) = ("12:{stretch.first.zero_pad(2)}", "12:{stretch.last.zero_pad(2)}")
     if first == last { "at {first}" } else { "from {first} to {last}" }
   })
+
   series(phrases, "or")
 }
 
