@@ -30,7 +30,6 @@ pub fn winning_stretches(at_midnight: Night) -> List<Stretch> {
       }
     }
 
-    proof waits_add_up(at_midnight, minute * ticks_per_minute, ticks_per_minute)
     night = after_ticks(night, ticks_per_minute)
   }
 
@@ -61,11 +60,6 @@ spec fn raid_wins(at_midnight: Night, minute: Int) -> Bool {
 
 spec fn waited(night: Night, ticks: Int) -> Night {
   if ticks <= 0 { night } else { after_step(waited(night, ticks - 1), :tick) }
-}
-
-proof fn waits_add_up(night: Night, first: Int, second: Int) {
-  require first >= 0 and second >= 0
-  claim waited(waited(night, first), second) == waited(night, first + second)
 }
 
 spec fn is_listed(stretches: [Stretch], minute: Int) -> Bool {
