@@ -53,11 +53,11 @@ h1 { margin: 0 auto 0 0; font: italic 700 1.6rem var(--font-heading) }
 }
 
 /* Looking back takes more room under the house, and a small window gives up its header for it. */
-.looking-back .stage { max-width: max(12rem, (100dvh - 28rem) * 1.96) }
+.looking-back .stage { max-width: max(12rem, (100dvh - 29.25rem) * 1.96) }
 
 @media (max-height: 42rem) {
   .looking-back header { display: none }
-  .looking-back .stage { max-width: max(11rem, (100dvh - 19rem) * 1.96) }
+  .looking-back .stage { max-width: max(11rem, (100dvh - 20.25rem) * 1.96) }
 }
 
 @media (max-height: 30rem) {
@@ -66,5 +66,5 @@ h1 { margin: 0 auto 0 0; font: italic 700 1.6rem var(--font-heading) }
 
 @media (max-width: 56rem) and (orientation: portrait), (max-width: 38rem) {
   .looking-back header { display: none }
-  .looking-back .stage { max-width: max(8rem, (72dvh - 21.5rem) * 1.96) }
+  .looking-back .stage { max-width: max(8rem, (72dvh - 22.2rem) * 1.96) }
 }

@@ -141,6 +141,7 @@ test "looking back, the strip, a visit, the choices and every pig's figures are 
     )
     expect_clear_of(tab, ".night-strip, #visit-0, .mind", ".controls")
     expect_clear_of(tab, ".choices button", ".baby")
+    if height >= 600 { expect_in_window(tab, ".key li", width, height) }
     expect not tab.overflows_horizontally(css("html"))
   }
 }

@@ -91,3 +91,5 @@ input::-moz-range-thumb { box-sizing: border-box; width: var(--thumb); height: 1
   .night-strip { --chip: 0.9rem }
   .visit { padding: 0.15rem 0.4rem; font-size: 0.7rem; line-height: 1.2 }
 }
+
+@media (max-height: 36rem) { .look-back :global(.key) { display: none } }

@@ -6,6 +6,7 @@ import ../rules/story
 import ../rules/time { EveningMinute, clock_face, latest_minute, ticks_per_hour, ticks_per_minute }
 import ../rules/visits { Kind, Visit, visits_in }
 import ../sound_icon { SoundIcon }
+import ./timeline { SoundKey }
 
 // The strip runs on to the next ten minutes, which leaves room for a marker at the present.
 const ticks_per_notch = 10 * ticks_per_minute
@@ -58,6 +59,7 @@ pub view NightStrip() {
         />
       </div>
     </div>
+    <SoundKey/>
   </section>
 }
 

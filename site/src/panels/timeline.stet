@@ -24,7 +24,7 @@ pub view Timeline() {
 }
 
 // On a crowded night, neither the markers nor the pigs' cards have room for the sounds' names.
-view SoundKey() {
+pub view SoundKey() {
   <ul class="key" aria-label="Tonight’s sounds">
     for sound in game.night.sounds() key sound.name {
       <li class="sound-{sound.name}"><SoundIcon sound={sound}/>{sound.label}</li>
