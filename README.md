@@ -48,6 +48,14 @@ which needs a press and a release. Mute lets a noise that has begun play out.
   12:59, at which beginning a raid would have won. If there are none, it says so, and names any pigs
   that weren't fooled at midnight. It offers "Back to midnight", which counts as going back.
 
+The ticket left these open:
+
+- "Play from here" counts as going back from any minute but 9:00, even the present one.
+- An ending card shows the mark if that try earned it. A night's button shows it if any try has.
+- A long hold with no lettuce left is an empty visit. A lesson that's still to come is "nothing yet".
+- The very moment that the baby woke can be looked at, but not played from. So a baby that wakes on
+  the stroke of midnight leaves no "Back to midnight".
+
 ## The rules
 
 ### Proved
@@ -76,6 +84,14 @@ counted in ticks, at twenty to the second.
   raid. Every pig has to be fooled. That's enough if no other noise is in their ears, or falls due.
 - **The stars** are one for the snack, and with it one if the baby's meter never reached half, and
   one if a leaf is left.
+- **However often you go back, the night is what the kept presses make of it,** played straight
+  through: the pigs and what's in their ears, the leaves, the baby and the clock. Going back keeps
+  just what came before the minute's first press, at the latest minute up to the picked one when
+  the fridge was shut. It counts against the mark unless that's 9:00.
+- **The winning stretches hold a minute exactly when** a raid begun then would have won. They're in
+  order, and each is as long as it can be.
+- **Recording a win never lowers a night's stars or takes its mark,** or changes another night's. It
+  adds the mark exactly when the win was in one go. This one is in progress.stet.
 
 ### Where the proofs stop
 
@@ -83,7 +99,9 @@ counted in ticks, at twenty to the second.
   lingers. Which sounds are in a pig's earshot, apart from the fridge, is only tested, for every
   pig and sound. So is what a pig expects at the start of a night.
 - Nothing about the page is proved. Turning frames into ticks and presses into holds, drawing the
-  night and saving the stars are only tested.
+  night and saving the stars are only tested. So is that looking back changes nothing, and the
+  wording of the winning minutes.
+- The diary isn't covered. What the strip, the visits and the graphs read from it is only tested.
 - They say nothing of a call that panics. An index or a sum that isn't proved safe is checked at
   run time.
 
@@ -92,6 +110,12 @@ counted in ticks, at twenty to the second.
 - Generated nights go the same way as in a separate, plainer model, tick by tick: the pigs, the
   leaves, the baby's meter, the raid, the ending and the stars. They reach every ending and every
   set of stars.
+- Generated nights that go back again and again end with the same night and diary as their kept
+  presses, played straight through. The visits account for every press, every leaf, and each change
+  in what a pig expects of the fridge.
+- On each night, the winning minutes agree with playing the whole night again for each of the sixty.
+- Each of the ticket's seven cases is played on the page. A minute is picked by key, mouse and finger,
+  and stars that were saved before the mark are still read.
 - Each night can be won with three stars, and the coach's advice wins the first. What the coach
   says comes true for players who obey it only now and then.
 - The page's figures, bars, timeline, graphs and endings are read back against known answers.
@@ -102,7 +126,9 @@ counted in ticks, at twenty to the second.
 - While the clock runs, the door is open exactly when the button is held, and only the evening can
   be hurried, with the door shut. The page tests check both after each event.
 - Tab reaches whatever has a tooltip, and Space and Esc work while one shows.
-- Every card's title and main button are in view, in six windows from 320 by 568 up.
+- Every card's title and buttons are in view, in six windows from 320 by 568 up. In eleven, the
+  controls and every pig's figures are in view during play and while looking back, the moons stay
+  in their markers, and the Midnight card leaves the timeline clear.
 - A squeal is played as it begins, unless the clock is hurried. Once muted, nothing new is played.
   Chromium plays the noises with no error, but nobody has listened to them.
 
@@ -123,13 +149,18 @@ counted in ticks, at twenty to the second.
 | In site/src | |
 |-|-|
 | rules/ | The game, with no vars or views. Begin with pig.stet and night.stet. |
+| rules/attempt.stet | A night with all that's been done in it, which can be turned back |
+| rules/visits.stet, rules/hindsight.stet | What each visit taught, and when a raid would have won |
 | rules/holds.stet | Proofs about a whole hold of the button, which the page doesn't call |
-| game.stet | The night that's being played, its clock and the button |
+| game.stet | The night that's being played, its clock, the button and the picked minute |
 | scene/, panels/ | The house in SVG, and the HTML around it |
 | speaker.stet, synth.stet | The sounds |
-| progress.stet | The saved stars |
+| progress.stet | The saved stars and marks |
 
-It uses Stet's look, icons and tooltips, and leaves three parts that might have fitted.
+It uses Stet's look, icons and tooltips, and leaves six parts that might have fitted.
 widgets/dialog is modal, but the timeline, the pigs' cards and the button have to stay in reach
 beside a note. widgets/tabs selects on each arrow key, which would throw away a night in play.
-widgets/shortcuts hears a press, but not how long a key is held.
+widgets/shortcuts hears a press, but not how long a key is held. extra/undo steps through whole
+copies one at a time, where going back jumps to a minute and has to be proved. extra/data_table is
+for rows to sort and filter, and the visits are a row of buttons in the order of the night.
+widgets/range_slider has two thumbs, so the strip uses the browser's own slider.
