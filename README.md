@@ -48,7 +48,7 @@ which needs a press and a release. Mute lets a noise that has begun play out.
   12:59, at which beginning a raid would have won. If there are none, it says so, and names any pigs
   that weren't fooled at midnight. It offers "Back to midnight", which counts as going back.
 
-The ticket left these open:
+At the edges:
 
 - "Play from here" counts as going back from any minute but 9:00, even the present one.
 - An ending card shows the mark if that try earned it. A night's button shows it if any try has.
@@ -114,8 +114,8 @@ counted in ticks, at twenty to the second.
   presses, played straight through. The visits account for every press, every leaf, and each change
   in what a pig expects of the fridge.
 - On each night, the winning minutes agree with playing the whole night again for each of the sixty.
-- Each of the ticket's seven cases is played on the page. A minute is picked by key, mouse and finger,
-  and stars that were saved before the mark are still read.
+- Looking back, playing on, the mark and the winning minutes are played on the page, against known
+  answers. A minute is picked by key, mouse and finger. Stars from before the mark are still read.
 - Each night can be won with three stars, and the coach's advice wins the first. What the coach
   says comes true for players who obey it only now and then.
 - The page's figures, bars, timeline, graphs and endings are read back against known answers.
