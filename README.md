@@ -23,8 +23,31 @@ carries on again, though a paused raid goes on only when the button is held.
 
 The first of the six nights has a coach. Any night can be chosen, and the browser keeps your stars.
 
-Choosing a night, or reloading, throws away the night in play without asking. There's one button,
-which needs a press and a release. Mute lets a noise that has begun play out.
+There's one button, which needs a press and a release. Mute lets a noise that has begun play out.
+
+## Coming back
+
+- **The night in play is back** after a reload, or after closing the page and opening it again in
+  the same browser, at the moment when it was left. The player needn't have paused.
+- **It comes back on the Paused card,** unhurried, or on the Midnight card if that was up. It's
+  silent, and the clock waits. Nothing happens in the house while the player is away.
+- **A player who was looking back** finds it as after "Never mind". "Look back" still shows the
+  whole night from 9:00. Coming back doesn't count as going back.
+- **One night is kept:** the one that was last played, in whichever tab.
+- **A night that hasn't begun, or has ended, isn't kept.** "Start over" and choosing a night throw
+  the kept one away, without asking. With nothing kept, the page opens on the briefing of the first
+  night that's still to be won.
+- **A kept night that can't be read** counts as none. If the browser can't save, the game still
+  plays. Keeping a night never costs a saved star.
+
+Where that leaves a choice:
+
+- Leaving in the middle of a hold is like pausing in it. An evening's door is shut, and a raid goes
+  on when the button is held again. A night that had gone back still has.
+- A tab is being played while its clock runs, or when it goes back. Opening it, looking back in it
+  or closing it doesn't change what's kept. A night that ends, in any tab, leaves nothing kept.
+- If a save fails, the last one is thrown away too, so that an out-of-date night never comes back.
+  The player isn't told.
 
 ## Looking back
 
