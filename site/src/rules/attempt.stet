@@ -40,11 +40,12 @@ spec fn played_through(start: Night, steps: [Step]) -> Night {
   after_step(played_through(start, steps[..steps.size - 1]), last)
 }
 
-pub fn Attempt.new(setup: Setup) -> Attempt {
-  claim result.night == Night(setup) and result.steps.is_empty() and not result.has_gone_back
+pub fn Attempt.new(setup: Setup, has_gone_back: Bool = false) -> Attempt {
+  claim result.night == Night(setup) and result.steps.is_empty()
+  claim result.has_gone_back == has_gone_back
 
   night = Night(setup)
-  Attempt { night, bookmarks: [Bookmark { night, steps: 0, entries: 0 }] }
+  Attempt { night, has_gone_back, bookmarks: [Bookmark { night, steps: 0, entries: 0 }] }
 }
 
 pub fn Attempt.play(edit self, step: Step) {

@@ -1,4 +1,5 @@
 // The six nights, and the stars that each can earn.
+import json { Json }
 import ./night { Night, Setup }
 import ./pig { Pig }
 import ./schedule { Noise }
@@ -12,6 +13,8 @@ pub table Level | title: Str {
   old_habits    | "Old Habits"
   full_house    | "Full House"
 }
+
+pub Level is Json
 
 pub fn Level.number(self) -> Int { Int(self) + 1 }
 
