@@ -1,4 +1,5 @@
 // The night that's being played, and the clock and the button that drive it.
+import ./keeper
 import ./progress
 import ./rules/attempt { Attempt, Step }
 import ./rules/diary { Event }
@@ -19,9 +20,16 @@ pub type Grip = key(Text) | pointer(Int)
 // Why the clock is stopped in a night that isn't over.
 pub type Halt = briefing | paused | midnight
 
-pub var halt: Halt? = :briefing
-pub var level = progress.first_unwon()
-pub var attempt = Attempt(@level.setup())
+// The night that the browser had kept when this page opened.
+var found = keeper.find()
+
+pub var halt: Halt? = match @found {
+  none => :briefing
+  some(kept) => if kept.has_midnight_card { :midnight } else { :paused }
+}
+
+pub var level = @found?.level else progress.first_unwon()
+pub var attempt = @found?.attempt else Attempt(@level.setup())
 pub var is_hurrying = false
 
 // The minute that's picked, while the player is looking back.
@@ -74,11 +82,13 @@ pub fn choose(chosen: Level) {
   @level = chosen
   @attempt = Attempt(chosen.setup())
   reset_clock(:briefing)
+  keeper.throw_away()
 }
 
 pub fn carry_on() {
   Synth.switch_on()
   @halt = none
+  keep()
 }
 
 pub fn pause() {
@@ -97,6 +107,7 @@ pub fn play_from(minute: EveningMinute) {
   @picked = none
   @attempt = @attempt.back_at(minute)
   reset_clock(if @attempt.night.stage == :lurking { :midnight } else { none })
+  keep()
 }
 
 // Hurrying only runs the clock faster, so the pigs and the baby still live through every tick.
@@ -119,7 +130,7 @@ pub fn grab(grip: Grip) {
   if @attempt.night.held is not none { return }
   play(:open)
   wheek()
-  finish_if_over()
+  keep_or_finish()
 }
 
 pub fn let_go(grip: Grip) {
@@ -127,7 +138,7 @@ pub fn let_go(grip: Grip) {
   @grips.retain(other => other != grip)
   if not @grips.is_empty() or @attempt.night.is_over() { return }
   play(:shut)
-  finish_if_over()
+  keep_or_finish()
 }
 
 // The browser took the pointer away, which isn't the player letting go of a raid.
@@ -153,12 +164,17 @@ task keep_time {
     speed = if @is_hurrying { hurrying_speed } else { 1.0 }
     @part_tick += seconds * speed * F64(ticks_per_second)
     last_frame = frame
-    while @part_tick >= 1.0 and @is_running {
+    if not is_tick_due() { continue }
+    while is_tick_due() {
       @part_tick -= 1.0
       tick()
     }
+
+    keep_or_finish()
   }
 }
+
+fn is_tick_due() -> Bool { @part_tick >= 1.0 and @is_running }
 
 fn seconds_played(frame_ms: F64) -> F64 { min(frame_ms, longest_frame_ms) / 1000.0 }
 
@@ -173,15 +189,20 @@ fn tick() {
   if has_new_squealer(before, @attempt.night) or @attempt.night.tick % ticks_between_wheeks == 0 {
     wheek()
   }
-
-  finish_if_over()
 }
 
-fn finish_if_over() {
-  :over(ending) = @attempt.night.stage else return
+// The night is kept as it's played, since a page may go without warning. A pause needn't be kept,
+// as that's how any night comes back, and so a tab that's being left never writes over another.
+fn keep() { keeper.keep(@level, @attempt, @halt == :midnight) }
+
+fn keep_or_finish() {
+  :over(ending) = @attempt.night.stage else return keep()
   speaker.play_ending(ending)
   @is_hurrying = false
   @part_tick = 0.0
+
+  // The night goes first, in case the stars need its room.
+  keeper.throw_away()
   progress.award(@level, stars(@attempt.night).size, not @attempt.has_gone_back)
 }
 
