@@ -104,6 +104,7 @@ pub fn pick(minute: EveningMinute) { @picked = minute }
 pub fn stop_looking() { @picked = none }
 
 pub fn play_from(minute: EveningMinute) {
+  Synth.switch_on()
   @picked = none
   @attempt = @attempt.back_at(minute)
   reset_clock(if @attempt.night.stage == :lurking { :midnight } else { none })
@@ -124,6 +125,7 @@ fn reset_clock(reason: Halt?) {
 
 pub fn grab(grip: Grip) {
   if not @can_grab or @grips.has(grip) { return }
+  Synth.switch_on()
   @halt = none
   @is_hurrying = false
   @grips.push(grip)

@@ -1,5 +1,5 @@
 import test_tabs { BrowserTab, css, open_tab, wait }
-import ./helpers { Silence, begin, card_title, hold, play_until_midnight }
+import ./helpers { Silence, begin, card_title, hold, play_until_midnight, ready_to_raid }
 import ./rules/levels
 
 test "the fridge and the squeal are heard until the page is muted"
@@ -62,6 +62,29 @@ test "each pig is heard as soon as it's seen to squeal, and never while it's qui
       were_squealing[i] = is_squealing
     }
   }
+}
+
+type WayOn = carry_on | play_from_here | hold_raid
+
+test "however a night that has come back is taken up, that switches the sound on"
+    with test_tabs, Synth = Silence {} {
+  way = each(WayOn.all)
+  tab = ready_to_raid()
+  if way == :hold_raid { tab.key_down("space") }
+  earlier = Synth.switch_on.calls.size
+  tab.reload()
+  if way == :hold_raid { tab.key_up("space") }
+  expect Synth.switch_on.calls.size == earlier
+  match way {
+    :carry_on => tab.click("Carry on")
+    :play_from_here => {
+      helpers.look_back_at(tab, 30)
+      tab.click("Play from here")
+    }
+    :hold_raid => tab.key_down("space")
+  }
+
+  expect card_title(tab) == "" and Synth.switch_on.calls.size == earlier + 1
 }
 
 test "the browser's own audio takes every noise of the house" with test_tabs {

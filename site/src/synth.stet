@@ -6,16 +6,30 @@ pub data Tone { from: Int, to: Int, length: F64, delay: F64, volume: F64, is_har
 
 pub port Synth {
   // A browser allows sound only from a click or a key press, so one of those has to call this.
+  // Any of them may be the first, in a night that has come back.
   switch_on()
   play(tone: Tone)
 }
 
 var audio: AudioContext? = none
 
+action close(context: AudioContext) {
+  overlap if running
+
+  await context.close()
+}
+
 pub data WebAudio {}
 
 pub WebAudio is Synth {
   fn switch_on(self) {
+    // Esc and a finger that's still down don't count, and audio that they began is held back.
+    // Resuming it would play all that it has missed at once.
+    if synth.audio is some(context) and context.state == :suspended {
+      synth.audio = none
+      close(context)
+    }
+
     if synth.audio is none and window.supports("AudioContext") { synth.audio = AudioContext() }
   }
 
