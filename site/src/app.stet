@@ -3,6 +3,7 @@ import browser
 import icons { Icon }
 import widgets/tooltips
 import ./game
+import ./keeper
 import ./panels/advice { Coach, FieldNotes }
 import ./panels/cards { Cards }
 import ./panels/controls { Controls }
@@ -10,11 +11,15 @@ import ./panels/look_back { NightStrip, Visits }
 import ./panels/minds { Minds }
 import ./panels/nights { NightPicker }
 import ./panels/timeline { Timeline }
+import ./progress
 import ./scene/house { House }
 import ./speaker
 import ./synth { Synth, WebAudio }
 
 with Synth = WebAudio {}
+
+// The kept night never takes up room that a win's stars might need.
+claim before progress.award { keeper.throw_away called }
 
 view Page() {
   <main

@@ -35,9 +35,17 @@ pub type Attempt {
     every earlier in 0..later { @bookmarks[earlier].steps <= bookmark.steps }
   }
 
-spec fn played_through(start: Night, steps: [Step]) -> Night {
+pub spec fn played_through(start: Night, steps: [Step]) -> Night {
   last = steps.last() else return start
-  after_step(played_through(start, steps[..steps.size - 1]), last)
+  before = played_through(start, steps[..steps.size - 1])
+  if before.is_over() { before } else { after_step(before, last) }
+}
+
+pub proof fn stays_over(start: Night, steps: [Step], count: Int) {
+  require 0 <= count <= steps.size and played_through(start, steps[..count]).is_over()
+  claim played_through(start, steps).is_over()
+
+  if count < steps.size { stays_over(start, steps[..steps.size - 1], count) }
 }
 
 pub fn Attempt.new(setup: Setup, has_gone_back: Bool = false) -> Attempt {
