@@ -48,6 +48,9 @@ Where that leaves a choice:
   or closing it doesn't change what's kept. A night that ends, in any tab, leaves nothing kept.
 - If a save fails, the last one is thrown away too, so that an out-of-date night never comes back.
   The player isn't told.
+- A browser that's killed outright can lose its last minute of saves, of the night or the stars.
+- A browser allows no sound until a click or a key other than Esc, so a night that's taken up by Esc
+  is silent until the next press, and a raid that's taken up by a finger may stay so.
 
 ## Looking back
 
@@ -115,16 +118,24 @@ counted in ticks, at twenty to the second.
   order, and each is as long as it can be.
 - **Recording a win never lowers a night's stars or takes its mark,** or changes another night's. It
   adds the mark exactly when the win was in one go. This one is in progress.stet.
+- **A night that's written down in play reads back as it was left:** the same presses, pigs, leaves,
+  baby and clock, the Midnight card if that was up, and whether it had gone back. The one change is
+  that an evening's open door is shut. Whatever the text, what's read from it is a night that could
+  have been played, and that isn't over.
+- **Keeping, finding or throwing away a night writes over nothing else that's saved,** and the kept
+  night is thrown away before a win's stars are saved. These are in keeper.stet and app.stet.
 
 ### Where the proofs stop
 
 - They take the tables as given: each pig's place, threshold and quickness, and how long a sound
   lingers. Which sounds are in a pig's earshot, apart from the fridge, is only tested, for every
   pig and sound. So is what a pig expects at the start of a night.
-- Nothing about the page is proved. Turning frames into ticks and presses into holds, drawing the
-  night and saving the stars are only tested. So is that looking back changes nothing, and the
-  wording of the winning minutes.
-- The diary isn't covered. What the strip, the visits and the graphs read from it is only tested.
+- Nothing else about the page is proved. Turning frames into ticks and presses into holds, drawing
+  the night and saving the stars are only tested. So is that looking back changes nothing, and the
+  wording of the winning minutes. So are when a night is kept, which tab's it is, and that the page
+  opens on it silently with the clock stopped.
+- The diary isn't covered. What the strip, the visits and the graphs read from it is only tested,
+  and so is that it comes back with a kept night.
 - They say nothing of a call that panics. An index or a sum that isn't proved safe is checked at
   run time.
 
@@ -139,6 +150,13 @@ counted in ticks, at twenty to the second.
 - On each night, the winning minutes agree with playing the whole night again for each of the sixty.
 - Looking back, playing on, the mark and the winning minutes are played on the page, against known
   answers. A minute is picked by key, mouse and finger. Stars from before the mark are still read.
+- Generated nights that are left at any point come back with the same diary and the same minutes to
+  go back to. Text that's damaged, or whose night would have ended, isn't read.
+- The page is reloaded while paused, running, hurried, in a hold, in a raid, on the Midnight card,
+  looking back and after an ending, and it's closed and opened a day later. Every way of carrying on
+  switches the sound on.
+- Two tabs play by turns and at once. The game plays with storage full, and a win's stars are saved
+  when the kept night has taken the last of Chromium's room.
 - Each night can be won with three stars, and the coach's advice wins the first. What the coach
   says comes true for players who obey it only now and then.
 - The page's figures, bars, timeline, graphs and endings are read back against known answers.
@@ -173,12 +191,14 @@ counted in ticks, at twenty to the second.
 |-|-|
 | rules/ | The game, with no vars or views. Begin with pig.stet and night.stet. |
 | rules/attempt.stet | A night with all that's been done in it, which can be turned back |
+| rules/kept_night.stet | A night in play as text, which is read back by playing its presses again |
 | rules/visits.stet, rules/hindsight.stet | What each visit taught, and when a raid would have won |
 | rules/holds.stet | Proofs about a whole hold of the button, which the page doesn't call |
 | game.stet | The night that's being played, its clock, the button and the picked minute |
 | scene/, panels/ | The house in SVG, and the HTML around it |
 | speaker.stet, synth.stet | The sounds |
 | progress.stet | The saved stars and marks |
+| keeper.stet | The night that the browser keeps |
 
 It uses Stet's look, icons and tooltips, and leaves six parts that might have fitted.
 widgets/dialog is modal, but the timeline, the pigs' cards and the button have to stay in reach
