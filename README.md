@@ -111,29 +111,38 @@ counted in ticks, at twenty to the second.
 - **The stars** are one for the snack, and with it one if the baby's meter never reached half, and
   one if a leaf is left.
 - **However often you go back, the night is what the kept presses make of it,** played straight
-  through: the pigs and what's in their ears, the leaves, the baby and the clock. Going back keeps
-  just what came before the minute's first press, at the latest minute up to the picked one when
-  the fridge was shut. It counts against the mark unless that's 9:00.
-- **The winning stretches hold a minute exactly when** a raid begun then would have won. They're in
-  order, and each is as long as it can be.
-- **Recording a win never lowers a night's stars or takes its mark,** or changes another night's. It
-  adds the mark exactly when the win was in one go. This one is in progress.stet.
+  through: the pigs and what's in their ears, the leaves, the baby and the clock.
+- **Going back keeps just what came before the picked minute,** and no press in it. If the fridge
+  was open then, it uses the latest earlier minute when it was shut. It counts as going back unless
+  that's 9:00.
+- **The winning stretches hold a minute exactly when** a raid begun then would have won, from the
+  house as it stood at midnight. They're in order, and each is as long as it can be. Finding how
+  the house stood at midnight is only tested.
+- **Recording a win never lowers a night's stars or takes its mark,** or changes another night's.
+  Only a win in one go adds the mark, and it always does. That the page reports each win rightly,
+  with its stars and whether it went back, is only tested. This one is in progress.stet.
 - **A night that's written down in play reads back as it was left:** the same presses, pigs, leaves,
   baby and clock, the Midnight card if that was up, and whether it had gone back. The one change is
-  that an evening's open door is shut. Whatever the text, what's read from it is a night that could
-  have been played, and that isn't over.
-- **Keeping, finding or throwing away a night writes over nothing else that's saved,** and the kept
-  night is thrown away before a win's stars are saved. These are in keeper.stet and app.stet.
+  that an evening's open door is shut.
+- **No saved text can bring back a night that's over,** or one that no presses could have made.
+- **Keeping, finding or throwing away a night never writes over the stars,** or anything else that's
+  saved. This one is in keeper.stet. It's just a part of "keeping a night never costs a saved star".
+  That the night gives up its room for a win's stars is only tested: app.stet proves only that the
+  page asks to throw it away first. And keeping a night does make new stars easier to lose if the
+  browser is killed, which is bug 1 in REVIEWS.md.
 
 ### Where the proofs stop
 
 - They take the tables as given: each pig's place, threshold and quickness, and how long a sound
   lingers. Which sounds are in a pig's earshot, apart from the fridge, is only tested, for every
   pig and sound. So is what a pig expects at the start of a night.
-- Nothing else about the page is proved. Turning frames into ticks and presses into holds, drawing
-  the night and saving the stars are only tested. So is that looking back changes nothing, and the
-  wording of the winning minutes. So are when a night is kept, which tab's it is, and that the page
-  opens on it silently with the clock stopped.
+- That every press and tick reaches the rules is only tested. Play, going back, coming back and the
+  winning minutes all pass them on by `after_step`, so a slip there would be the same in all four.
+- Nothing else about the page is proved. These are only tested:
+  - turning frames into ticks and presses into holds, and drawing the night;
+  - that looking back changes nothing, and the wording of the winning minutes;
+  - that the stars and the night are saved at all, when they are, and which tab's night is kept;
+  - that the page opens on a kept night silently, with the clock stopped.
 - The diary isn't covered. What the strip, the visits and the graphs read from it is only tested,
   and so is that it comes back with a kept night.
 - They say nothing of a call that panics. An index or a sum that isn't proved safe is checked at
