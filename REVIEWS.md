@@ -54,3 +54,67 @@ Each of these was seen, and README.md or the ticket allows it.
   when a win's stars can't be saved.
 - **A raid that has come back and is taken up by a finger is silent.** The audio was still
   suspended as the raid ended.
+
+## 2027-01-09, a second review, at a2a6d2f
+
+This looked where the first didn't, on the built page in headless Chromium on Linux. Phones and high
+contrast were emulated. The code hasn't changed, so bugs 1 and 2 stand, and the numbers go on.
+
+**Tried, and found right.** Leaving in a hold and returning by the browser's Back button, and then
+winning after another tab had won. A win over unreadable stars. A finger that slides off the button,
+a phone turned in mid-raid, two fingers, and a mouse that's let go elsewhere. A raid with the
+processor slowed 20 times, and 13 nights running with no leak. In 44 window sizes, on nights 1 and
+6, every card's title and buttons were in view, and "Start over" never came up under Pause. Those
+sizes also gave bugs 3 and 5.
+
+### Bugs
+
+**3. On a phone that's on its side, tapping into midnight uses up the raid.**
+
+- Input: at 780 by 280, which is about what a 360 by 780 phone has left under its browser's bars,
+  play night 1 by touch. Feed at 9:13 and 9:43, and tap at 9:23, 9:53 and 10:00. From 11:59, tap
+  four times, 0.3 seconds apart, near the top of the big button, at (190, 217).
+- Right: the Midnight card is up, and the raid is still to come. README.md says that the clock stops
+  at midnight for a card, and the player aimed only at the evening's button.
+- Seen: a tap presses "Creep downstairs", and the next begins the raid and lets go of it. The card
+  says "You lost your nerve", though every minute would have won. Winning by "Back to midnight"
+  then earns no mark.
+- A double tap on the lower right of "Creep downstairs", 80 to 250 ms apart, loses the raid too.
+- Both happened at 780 by 280, 780 by 300, 844 by 290, 740 by 280 and 640 by 280. The two buttons
+  share a strip that's 8 to 26 pixels high. The double tap did no harm at 780 by 320, 667 by 331
+  or 800 by 380.
+
+**4. In high contrast, nights that were never played show three stars, and the meters are blank.**
+
+- Input: with nothing saved, open the page at 1280 by 720 with `forced-colors: active`, which is
+  what a Windows contrast theme sets. Begin, tap three times a second apart, and then hold.
+- Right: no stars on any night, a hand on the timeline, and the baby's meter about half full.
+- Seen: nights 2 to 6 each show three solid stars. The timeline has no hand, so it doesn't show when
+  a noise is coming, as the coach says it does. The baby's meter is blank at 52%, and so are the
+  pigs' bars and the button's fill. With 6 leaves of 14 left on night 6, all 14 are drawn alike.
+  The figures and the words are still right. Light and dark themes both do this.
+
+**5. On a small phone that's on its side, no pig's figures are in view.**
+
+- Input: at 568 by 320, which is the tests' smallest phone turned round, begin night 1, and hurry to
+  midnight.
+- Right: Biscuit's figures are in view, and the Midnight card leaves the timeline clear. The ticket
+  in 4147cc8 asked for both: "Every pig's figures should be in view during play".
+- Seen: his figures are below the bottom of the window, in play and while looking back. The Midnight
+  card covers all of the timeline that it says to read. Night 6 is the same. The figures are out of
+  view at 608 by 342 too, and in view at 610 by 342.
+
+### For the owner to decide
+
+- **One short press of Space loses a paused raid, even with the focus on Mute.** Tab to Mute and
+  press Space: nothing is muted, and it's "You lost your nerve". Ctrl+Space does the same. So does a
+  tap of Enter just after a reload, where on any other Paused card it carries on.
+- **Night 1's tip can be followed to the letter and lose.** Feed at 9:13 and 9:43, tap at 9:23 and
+  9:53, and "tap once more" at 10:23. The fridge stays at 45, no minute wins, and the card gives the
+  same tip again. It doesn't say that the last tap has to come before the next kettle fades.
+- **Lifting a finger after the raid may press a button on the ending card.** This needs a real
+  phone. At 667 by 331, hold the middle of the big button for 8.3 seconds, through a win. Lifting it
+  pressed "Play it again", so the won night couldn't be looked back at, though its stars were saved.
+  After a lost raid on night 6 at 667 by 375, 740 by 360 and 844 by 340, it pressed "Back to
+  midnight". That was with Chromium's raw touch events. Its synthesized long press and the mouse
+  pressed nothing, so it isn't counted as a bug.
