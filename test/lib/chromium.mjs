@@ -1,0 +1,146 @@
+// Drives the built page in Chromium, in real time. It's for what a page test can't do, which is to
+// kill the browser or to force its colors.
+import { spawn } from "node:child_process"
+import { once } from "node:events"
+import { mkdtemp, readFile, rm } from "node:fs/promises"
+import { createServer } from "node:http"
+import { tmpdir } from "node:os"
+import { extname, join } from "node:path"
+import { setTimeout as sleep } from "node:timers/promises"
+
+export { sleep }
+
+const contentTypes = { ".html": "text/html", ".js": "text/javascript", ".svg": "image/svg+xml" }
+
+async function serveSite() {
+  const server = createServer(async (request, response) => {
+    const path = new URL(request.url, "http://site").pathname.replace(/\/$/, "/index.html")
+    const body = await readFile(join(process.env.SITE, path)).catch(() => null)
+    response.writeHead(body ? 200 : 404, { "content-type": contentTypes[extname(path)] ?? "text/plain" })
+    response.end(body)
+  })
+  await once(server.listen(0, "127.0.0.1"), "listening")
+  return server
+}
+
+// Gives `steps` a function that starts a browser, always with the same profile, which begins empty.
+export async function withProfile(steps) {
+  const server = await serveSite()
+  const profile = await mkdtemp(join(tmpdir(), "fridge-"))
+  const started = []
+  try {
+    return await steps(async () => {
+      const browser = new Browser(profile, `http://127.0.0.1:${server.address().port}`)
+      started.push(browser)
+      await browser.attach()
+      return browser
+    })
+  } finally {
+    for (const browser of started) await browser.kill()
+    server.close()
+    await rm(profile, { recursive: true, force: true, maxRetries: 5 })
+  }
+}
+
+// A browser with one tab.
+class Browser {
+  #process
+  #exited
+  #session
+  #replies = new Map()
+  #lastId = 0
+
+  constructor(profile, origin) {
+    this.origin = origin
+    const flags = ["--headless", "--mute-audio", "--remote-debugging-pipe", `--user-data-dir=${profile}`]
+    if (process.getuid() === 0) flags.push("--no-sandbox")
+    this.#process = spawn(process.env.CHROME_PATH ?? "chromium", [...flags, "about:blank"], {
+      stdio: ["ignore", "ignore", "ignore", "pipe", "pipe"],
+      detached: true,
+    })
+    this.#exited = once(this.#process, "exit")
+
+    let unread = ""
+    this.#process.stdio[4].setEncoding("utf8").on("data", text => {
+      const messages = (unread + text).split("\0")
+      unread = messages.pop()
+      for (const message of messages.map(JSON.parse)) this.#replies.get(message.id)?.(message)
+    })
+  }
+
+  async attach() {
+    const { targetId } = await this.send("Target.createTarget", { url: "about:blank" })
+    this.#session = (await this.send("Target.attachToTarget", { targetId, flatten: true })).sessionId
+    await this.resize(1280, 720)
+  }
+
+  async send(method, params = {}) {
+    const id = ++this.#lastId
+    this.#process.stdio[3].write(JSON.stringify({ id, method, params, sessionId: this.#session }) + "\0")
+    const { result, error } = await new Promise(resolve => this.#replies.set(id, resolve))
+    if (error) throw new Error(`${method}: ${error.message}`)
+    return result
+  }
+
+  // Ends every one of the browser's processes, with no warning.
+  async kill() {
+    if (this.#process.exitCode === null && this.#process.signalCode === null) {
+      process.kill(-this.#process.pid, "SIGKILL")
+    }
+    await this.#exited
+  }
+
+  // Runs a function in the page.
+  async run(code, ...args) {
+    const expression = `(${code})(...${JSON.stringify(args)})`
+    const { result, exceptionDetails } =
+      await this.send("Runtime.evaluate", { expression, awaitPromise: true, returnByValue: true })
+    if (exceptionDetails) throw new Error(result.description)
+    return result.value
+  }
+
+  resize(width, height) {
+    return this.send("Emulation.setDeviceMetricsOverride", { width, height, deviceScaleFactor: 1, mobile: false })
+  }
+
+  // Opens the page, after putting these texts in its storage.
+  async open(stored = {}) {
+    await this.send("Page.navigate", { url: `${this.origin}/licenses.txt` })
+    await this.run(stored => Object.assign(localStorage, stored) && null, stored)
+    await this.send("Page.navigate", { url: this.origin })
+    await this.waitFor("h1", "Quietly to the Fridge")
+  }
+
+  texts(selector) {
+    return this.run(selector => [...document.querySelectorAll(selector)].map(it => it.textContent), selector)
+  }
+
+  async waitFor(selector, text) {
+    const deadline = Date.now() + 90_000
+    while (!(await this.texts(selector)).includes(text)) {
+      if (Date.now() > deadline) throw new Error(`${selector} never said "${text}"`)
+      await sleep(20)
+    }
+  }
+
+  // Presses the button whose name begins with this.
+  press(name) {
+    return this.run(name => [...document.querySelectorAll("button")]
+      .find(button => (button.ariaLabel ?? button.textContent).startsWith(name))
+      .click(), name)
+  }
+
+  // Holds Space until `done` has finished.
+  async hold(done) {
+    await this.send("Input.dispatchKeyEvent", { type: "keyDown", key: " ", code: "Space" })
+    await done()
+    await this.send("Input.dispatchKeyEvent", { type: "keyUp", key: " ", code: "Space" })
+  }
+
+  // The card that's up, and the name of each night's button that has a star.
+  async opening() {
+    await sleep(2000)
+    const names = await this.run(() => [...document.querySelectorAll("nav button")].map(it => it.ariaLabel))
+    return [...await this.texts(".note h2"), ...names.filter(name => !name.includes("0 stars"))]
+  }
+}
