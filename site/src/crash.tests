@@ -1,0 +1,114 @@
+// A browser that's killed keeps its files, but its texts go back to how they were a while before.
+// These tests turn them back by hand, and test/killed.mjs kills a real browser.
+import test_tabs { BrowserTab, css, open_blank_tab, open_tab, wait }
+import ./helpers { Silence, card_title, clock, hold, readings }
+import ./rules/attempt { Attempt }
+import ./rules/kept_night
+import ./rules/levels { Level }
+import ./rules/night { raid_ticks }
+import ./synth { Synth }
+
+with test_tabs, Synth = Silence {}
+
+type Texts = List<(Text, Text?)>
+
+fn texts_in(tab: BrowserTab) -> Texts {
+  tab.stored_keys(:local).map(key => (key, tab.stored(:local, key)))
+}
+
+fn crash(tab: BrowserTab, on_disk: Texts) -> BrowserTab {
+  tab.close()
+  reopened = open_blank_tab()
+  for key in reopened.stored_keys(:local) { reopened.store(:local, key, none) }
+  for _, (key, text) in on_disk { reopened.store(:local, key, text) }
+  reopened.visit("/")
+  reopened.set_frame_rate(10)
+  wait(100ms)
+  reopened
+}
+
+// Takes up a raid that's two ticks short of three stars.
+fn open_last_moment(tab: BrowserTab, level: Level, has_gone_back: Bool) {
+  var attempt = Attempt(level.setup(), has_gone_back: has_gone_back)
+  for move in levels.solution(level) {
+    (start, length) = move.timing()
+    while attempt.night.tick < start { attempt.play(:tick) }
+    attempt.play(:open)
+    for _ in 0..min(length, raid_ticks - 2) { attempt.play(:tick) }
+    if move is not :raid(_) { attempt.play(:shut) }
+  }
+
+  tab.store(:local, "night", kept_night.write(level, attempt, false))
+  tab.reload()
+}
+
+fn night_buttons(tab: BrowserTab) -> List<Text> {
+  List.filled_by(Level.all.size, i => tab.name_of(css("nav button:nth-of-type({i + 1})")))
+}
+
+fn opening(tab: BrowserTab) -> List<Text> {
+  tab.texts(css("[aria-current=step] b")) + [card_title(tab), clock(tab)]
+}
+
+type Outcome = win | loss | giving_up | pause
+data Try { level: Level, has_gone_back: Bool, outcome: Outcome }
+type Tries = List<Try> where it.size <= 4
+
+test "whatever a crash turns back, it takes no star, and brings back no night that's over" (
+  tries: Tries,
+  moment: u8,
+) {
+  set_time_limit(120s)
+  var tab = open_tab("/")
+  tab.set_frame_rate(10)
+
+  // The texts as they were at each moment, and the night in them if it's still in play.
+  var moments: List<(Texts, List<Text>?)> = [(texts_in(tab), none)]
+  for Try { level, has_gone_back, outcome } in tries {
+    open_last_moment(tab, level, has_gone_back)
+    moments.push((texts_in(tab), opening(tab)))
+    match outcome {
+      :win => hold(tab, 500ms)
+      :loss => tab.press("space")
+      :giving_up => tab.click(css("[aria-current=step]"))
+      :pause => continue
+    }
+
+    wait(100ms)
+    for edit earlier in moments { earlier.1 = none }
+    moments.push((texts_in(tab), none))
+  }
+
+  buttons = night_buttons(tab)
+  unwon = Level.all[buttons.find_where(name => name.ends_with("0 stars")) else 0]
+  briefing = ["{unwon.number()}", "Night {unwon.number()}: {unwon.title}", "9:00 pm"]
+  (on_disk, in_play) = moments[Int(moment) % moments.size]
+  tab = crash(tab, on_disk)
+  expect night_buttons(tab) == buttons and opening(tab) == (in_play else briefing)
+
+  // The crash doesn't count against the next night that's played.
+  tab.click(buttons[5])
+  tab.click("Begin the evening")
+  tab.reload()
+  wait(100ms)
+  expect night_buttons(tab) == buttons and opening(tab) == ["6", "Paused", "9:00 pm"]
+}
+
+// These are the very texts that the page saved before it kept any files.
+test "stars, a mark and a night from before are all still there" {
+  tab = open_blank_tab()
+  tab.store(:local, "progress", `{"stars":{"cuckoo":2},"unmarked":[]}`)
+  tab.store(
+    :local,
+    "night",
+    `{"level":"kettle","steps":[{"ticks":104},"open",{"ticks":20},"shut",{"ticks":60},"open",`
+      + `{"ticks":2},"shut",{"ticks":158},"open",{"ticks":20},"shut",{"ticks":36}],`
+      + `"has_gone_back":false,"has_midnight_card":false}`,
+  )
+  for _ in 0..2 {
+    tab.visit("/")
+    wait(1s)
+    expect card_title(tab) == "Paused" and readings(tab) == ["9:50 pm", "76", "64", "4 of 6"]
+    expect tab.is_visible("Night 2: The Cuckoo, 2 stars, in one go")
+  }
+}
