@@ -7,6 +7,7 @@ midnight to teach them that it's some other noise. Then you get one raid.
     stet run --watch    # serves it at http://127.0.0.1:8080, with Node 22.15 or later
     stet prove          # proves the rules
     stet test           # runs the tests, some of them in Chromium
+    stet test --scripts # also runs the scripts in test/, which drive Chromium in real time
     stet release        # writes the site to site/dist
 
 It's HTML and SVG, written in Stet. Stet's pages are experimental, and this one has been tried only
@@ -39,6 +40,12 @@ There's one button, which needs a press and a release. Mute lets a noise that ha
   night that's still to be won.
 - **A kept night that can't be read** counts as none. If the browser can't save, the game still
   plays. Keeping a night never costs a saved star.
+- **A browser that's killed outright keeps a win's stars and mark,** and a night that had ended or
+  been thrown away doesn't come back. They're safe a moment after the night ends, and they're put
+  right a moment after the page opens.
+- **A kill can still lose the last minute of a night in play,** in real time. That's two and a half
+  hours on the game's clock, or all of a night that was hurried or had just begun. The night comes
+  back as it was before that, with no notice. A press of Mute in that minute can be lost too.
 
 Where that leaves a choice:
 
@@ -48,7 +55,6 @@ Where that leaves a choice:
   or closing it doesn't change what's kept. A night that ends, in any tab, leaves nothing kept.
 - If a save fails, the last one is thrown away too, so that an out-of-date night never comes back.
   The player isn't told.
-- A browser that's killed outright can lose its last minute of saves, of the night or the stars.
 - A browser allows no sound until a click or a key other than Esc, so a night that's taken up by Esc
   is silent until the next press, and a raid that's taken up by a finger may stay so.
 
@@ -125,11 +131,11 @@ counted in ticks, at twenty to the second.
   baby and clock, the Midnight card if that was up, and whether it had gone back. The one change is
   that an evening's open door is shut.
 - **No saved text can bring back a night that's over,** or one that no presses could have made.
-- **Keeping, finding or throwing away a night never writes over the stars,** or anything else that's
-  saved. This one is in keeper.stet. It's just a part of "keeping a night never costs a saved star".
-  That the night gives up its room for a win's stars is only tested: app.stet proves only that the
-  page asks to throw it away first. And keeping a night does make new stars easier to lose if the
-  browser is killed, which is bug 1 in REVIEWS.md.
+- **Keeping, finding or throwing away a night never writes over the stars,** or any saved text but
+  the night and a count of those thrown away. This one is in keeper.stet. It's just a part of
+  "keeping a night never costs a saved star". That the night gives up its room for a win's stars is
+  only tested: app.stet proves only that the page asks to throw it away first. What outlasts a
+  killed browser is only tested too.
 
 ### Where the proofs stop
 
@@ -166,6 +172,8 @@ counted in ticks, at twenty to the second.
   switches the sound on.
 - Two tabs play by turns and at once. The game plays with storage full, and a win's stars are saved
   when the kept night has taken the last of Chromium's room.
+- Chromium is killed ten seconds after a win, a loss and a change of night. Runs of three nights,
+  which end in every way, have their saved texts turned back to each moment, as a crash would.
 - Each night can be won with three stars, and the coach's advice wins the first. What the coach
   says comes true for players who obey it only now and then.
 - The page's figures, bars, timeline, graphs and endings are read back against known answers.

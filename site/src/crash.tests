@@ -1,5 +1,6 @@
 // A browser that's killed keeps its files, but its texts go back to how they were a while before.
 // These tests turn them back by hand, and test/killed.mjs kills a real browser.
+import random
 import test_tabs { BrowserTab, css, open_blank_tab, open_tab, wait }
 import ./helpers { Silence, card_title, clock, hold, readings }
 import ./rules/attempt { Attempt }
@@ -51,21 +52,18 @@ fn opening(tab: BrowserTab) -> List<Text> {
 }
 
 type Outcome = win | loss | giving_up | pause
-data Try { level: Level, has_gone_back: Bool, outcome: Outcome }
-type Tries = List<Try> where it.size <= 4
 
-test "whatever a crash turns back, it takes no star, and brings back no night that's over" (
-  tries: Tries,
-  moment: u8,
-) {
+test "whatever a crash turns back, it takes no star, and brings back no night that's over" {
   set_time_limit(120s)
+  outcomes = [Outcome.win, each(Outcome.all), each(Outcome.all)]
+  var rng = random.new(Int(outcomes[1]) * 4 + Int(outcomes[2]))
   var tab = open_tab("/")
   tab.set_frame_rate(10)
 
   // The texts as they were at each moment, and the night in them if it's still in play.
   var moments: List<(Texts, List<Text>?)> = [(texts_in(tab), none)]
-  for Try { level, has_gone_back, outcome } in tries {
-    open_last_moment(tab, level, has_gone_back)
+  for outcome in outcomes {
+    open_last_moment(tab, Level.all[rng.below(2)], rng.below(2) == 0)
     moments.push((texts_in(tab), opening(tab)))
     match outcome {
       :win => hold(tab, 500ms)
@@ -82,9 +80,10 @@ test "whatever a crash turns back, it takes no star, and brings back no night th
   buttons = night_buttons(tab)
   unwon = Level.all[buttons.find_where(name => name.ends_with("0 stars")) else 0]
   briefing = ["{unwon.number()}", "Night {unwon.number()}: {unwon.title}", "9:00 pm"]
-  (on_disk, in_play) = moments[Int(moment) % moments.size]
-  tab = crash(tab, on_disk)
-  expect night_buttons(tab) == buttons and opening(tab) == (in_play else briefing)
+  for _, (on_disk, in_play) in reverse moments {
+    tab = crash(tab, on_disk)
+    expect night_buttons(tab) == buttons and opening(tab) == (in_play else briefing)
+  }
 
   // The crash doesn't count against the next night that's played.
   tab.click(buttons[5])
@@ -92,6 +91,18 @@ test "whatever a crash turns back, it takes no star, and brings back no night th
   tab.reload()
   wait(100ms)
   expect night_buttons(tab) == buttons and opening(tab) == ["6", "Paused", "9:00 pm"]
+}
+
+test "a won night stays gone even if the next had been begun before the crash" {
+  var tab = open_tab("/")
+  open_last_moment(tab, :kettle, false)
+  on_disk = texts_in(tab)
+  hold(tab, 2500ms)
+  tab.click("Next night")
+  tab.click("Begin the evening")
+  wait(1s)
+  tab = crash(tab, on_disk)
+  expect opening(tab) == ["2", "Night 2: The Cuckoo", "9:00 pm"]
 }
 
 // These are the very texts that the page saved before it kept any files.

@@ -77,12 +77,27 @@ tested claim if @is_hurrying {
 // Nothing moves behind the player's back while they're looking.
 tested claim if @is_looking_back { not @is_running and not @can_grab }
 
+// What a crash has undone is known only a moment after the page opens, and by then the player may
+// have gone on to something else.
+task recover_from_crash {
+  opened_on = (@level, @halt, @attempt.steps.size)
+  is_night_gone = await keeper.recover()
+  await progress.recover()
+  if opened_on == (@level, @halt, @attempt.steps.size) and (is_night_gone or @found is none) {
+    brief(progress.first_unwon())
+  }
+}
+
 pub fn choose(chosen: Level) {
+  brief(chosen)
+  keeper.throw_away()
+}
+
+fn brief(chosen: Level) {
   @picked = none
   @level = chosen
   @attempt = Attempt(chosen.setup())
   reset_clock(:briefing)
-  keeper.throw_away()
 }
 
 pub fn carry_on() {
