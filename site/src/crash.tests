@@ -3,10 +3,7 @@
 import random
 import test_tabs { BrowserTab, css, open_blank_tab, open_tab, wait }
 import ./helpers { Silence, card_title, clock, hold, readings }
-import ./rules/attempt { Attempt }
-import ./rules/kept_night
 import ./rules/levels { Level }
-import ./rules/night { raid_ticks }
 import ./synth { Synth }
 
 with test_tabs, Synth = Silence {}
@@ -30,16 +27,8 @@ fn crash(tab: BrowserTab, on_disk: Texts) -> BrowserTab {
 
 // Takes up a raid that's two ticks short of three stars.
 fn open_last_moment(tab: BrowserTab, level: Level, has_gone_back: Bool) {
-  var attempt = Attempt(level.setup(), has_gone_back: has_gone_back)
-  for move in levels.solution(level) {
-    (start, length) = move.timing()
-    while attempt.night.tick < start { attempt.play(:tick) }
-    attempt.play(:open)
-    for _ in 0..min(length, raid_ticks - 2) { attempt.play(:tick) }
-    if move is not :raid(_) { attempt.play(:shut) }
-  }
-
-  tab.store(:local, "night", kept_night.write(level, attempt, false))
+  (start, length) = (levels.solution(level).last() else panic("it ends with a raid")).timing()
+  tab.store(:local, "night", helpers.kept(level, start + length - 2, has_gone_back: has_gone_back))
   tab.reload()
 }
 

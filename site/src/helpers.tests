@@ -1,5 +1,7 @@
 import test_tabs { BrowserTab, css, open_tab, wait }
-import ./rules/levels { Move }
+import ./rules/attempt { Attempt }
+import ./rules/kept_night
+import ./rules/levels { Level, Move }
 import ./synth { Synth, Tone }
 
 pub data Silence {}
@@ -122,4 +124,17 @@ pub fn paused_after_three_visits() -> BrowserTab {
   wait_until(tab, 50)
   tab.press("escape")
   tab
+}
+
+// A night's solution up to this tick, as the browser would keep it.
+pub fn kept(level: Level, tick: Int, has_gone_back: Bool = false) -> Text {
+  var attempt = Attempt(level.setup(), has_gone_back: has_gone_back)
+  timings = levels.solution(level).map(move => move.timing())
+  for now in 0..tick {
+    if timings.any(((start, length)) => now == start + length) { attempt.play(:shut) }
+    if timings.any(((start, _)) => now == start) { attempt.play(:open) }
+    attempt.play(:tick)
+  }
+
+  kept_night.write(level, attempt, false)
 }
