@@ -101,3 +101,170 @@ test "on a sideways phone, neither tapping into midnight nor a double tap begins
   wait_until(tab, 185)
   expect_clean_win(tab)
 }
+
+const windows = [(320, 568), (390, 700), (768, 1024), (568, 320), (780, 280), (1280, 720)]
+const controls = "button, input"
+
+// All that a press could change, but not what the clock does.
+fn state(tab: BrowserTab) -> List<Text> {
+  kept = tab.stored(:local, "night") else ""
+  picked = if tab.is_visible("Minute") { tab.value("Minute") } else { "" }
+  [card_title(tab), caption(tab), picked, "{kept.split_text("open").list().size - 1} visits"]
+    + tab.texts(css("[aria-current=step] b, .note :focus, #hold:focus strong"))
+    + ["{tab.count(css("[aria-pressed=true]"))} switched on"]
+}
+
+// A point in each control that has come up where one of these was.
+fn traps(tab: BrowserTab, before: [BoundingBox], window: (Int, Int)) -> List<Point> {
+  after = tab.bounding_boxes(css(controls)).filter(box => not before.has(box))
+  before.flat_map(was => after.filter_map(box => {
+    (x, y) = (max(was.x, box.x), max(max(was.y, box.y), 0.0))
+    width = min(was.x + was.width, box.x + box.width) - x
+    height = min(min(was.y + was.height, box.y + box.height), F64(window.1)) - y
+    if width > 2.0 and height > 2.0 { middle(BoundingBox { x, y, width, height }) } else { none }
+  }))
+}
+
+fn press(tab: BrowserTab, point: Point, by_mouse: Bool) {
+  if not by_mouse { return touch(tab, point) }
+  page = tab.bounding_box(css("html"))
+  tab.point_at(css("html"), point.0 - page.x, point.1 - page.y)
+  tab.pointer_down()
+  tab.pointer_up()
+}
+
+type Screen = running | paused | paused_raid | midnight | lost | briefing
+
+fn open_on(screen: Screen, window: (Int, Int)) -> BrowserTab {
+  tab = open_at(window, match screen {
+    :running | :paused | :briefing => 50 * ticks_per_minute
+    :midnight => midnight - 1
+    :paused_raid | :lost => 183 * ticks_per_minute
+  })
+
+  match screen {
+    :running | :midnight => tab.press("escape")
+    :lost => tab.press("space")
+    :briefing => tab.press_in("Start over", "enter")
+    :paused | :paused_raid => {}
+  }
+
+  wait(if screen == :lost { 2500ms } else { 1s })
+  tab
+}
+
+// Each button that changes what's on show, with its screen and whether the player is looking back.
+const changes: List<(Screen, Bool, Text)> = [
+  (:briefing, false, "Begin the evening"),
+  (:running, false, "Pause"),
+  (:paused, false, "Carry on"),
+  (:paused, false, "Look back"),
+  (:paused, false, "Start over"),
+  (:paused, true, "Play from here"),
+  (:paused, true, "Never mind"),
+  (:paused_raid, true, "Never mind"),
+  (:midnight, false, "Creep downstairs"),
+  (:midnight, true, "Play from here"),
+  (:lost, false, "Try again"),
+  (:lost, false, "Back to midnight"),
+  (:lost, false, "Look back"),
+  (:lost, true, "Never mind"),
+]
+
+test "in any window, a second tap or click anywhere on a button works nothing that took its place" {
+  set_time_limit(120s)
+  (size, change) = (each(0..windows.size), each(0..changes.size))
+  (screen, is_looking_back, name) = changes[change]
+  by_mouse = (size + change) % 2 == 0
+  tab = open_on(screen, windows[size])
+  if is_looking_back { tab.press_in("Look back", "enter") }
+  tab.focus(name)
+  button = tab.bounding_box(name)
+  press(tab, middle(button), by_mouse)
+  wait(300ms)
+  after_one = state(tab)
+  for point in traps(tab, [button], windows[size]) + [middle(button)] {
+    press(tab, point, by_mouse)
+    expect state(tab) == after_one
+  }
+}
+
+test "in any window, a card that comes up by itself takes no tap that was meant for what it covers" {
+  set_time_limit(120s)
+  window = each((320, 568), (568, 320), (667, 331), (780, 280))
+  is_raid = each(false, true)
+  tab = open_at(window, if is_raid { midnight + 24 } else { midnight - 4 })
+  tab.press(if is_raid { "space" } else { "escape" })
+  covered = tab.bounding_boxes(css(controls))
+  title = if is_raid { "You lost your nerve" } else { "Midnight" }
+  while card_title(tab) == "" { wait(100ms) }
+  wait(200ms)
+  for point in traps(tab, covered, window) {
+    touch(tab, point)
+    expect card_title(tab) == title
+  }
+}
+
+test "however slowly the big button is tapped into midnight, the card waits for a second's rest" {
+  set_time_limit(120s)
+  (down, up) = each((0s, 100ms), (100ms, 500ms), (1s, 900ms))
+  tab = open_at((780, 280), midnight - 8)
+  tab.press("escape")
+
+  // "Creep downstairs" comes up under the first of these, and "Look back" under the second.
+  big = tab.bounding_box(hold_button)
+  points = [(big.x + 20.0, big.y + 4.0), (big.x + big.width - 40.0, big.y + 4.0)]
+  for i in 0..8 {
+    touch(tab, points[i % 2], length: down)
+    wait(up)
+  }
+
+  expect card_title(tab) == "Midnight"
+  wait(1s - up)
+  touch(tab, points[0])
+  expect card_title(tab) == "" and caption(tab) == "Hold for six silent seconds"
+}
+
+test "lifting a finger after the raid presses nothing, and a fresh tap there does" {
+  set_time_limit(120s)
+  tab = open_at((667, 331), midnight + 8)
+  tab.press("escape")
+  point = middle(tab.bounding_box(hold_button))
+  touch(tab, point, length: 8300ms)
+  expect card_title(tab) == "Cake, in perfect silence"
+  wait(500ms)
+  touch(tab, point)
+  expect card_title(tab) == "Night 1: The Kettle"
+}
+
+test "a fresh press works half a second after a double tap" {
+  set_time_limit(120s)
+  (screen, name, length, result) = each(
+    (Screen.paused, "Play from here", 1s, "3 of 6"),
+    (Screen.paused_raid, "Never mind", 8s, "Cake, in perfect silence"),
+  )
+  tab = open_on(screen, (390, 700))
+  tab.press_in("Look back", "enter")
+  point = middle(tab.bounding_box(name))
+  tap(tab, name, times: 2, apart: 300ms)
+  wait(500ms)
+  touch(tab, point, length: length)
+  expect tab.is_visible(result)
+}
+
+test "in the evening, every tap on the big button counts, however soon and however fast" {
+  set_time_limit(120s)
+  tab = open_on(:paused, (390, 700))
+  tab.press_in("Look back", "enter")
+  (pressed, beside) = (tab.bounding_box("Play from here"), tab.bounding_box("Never mind"))
+  touch(tab, middle(pressed))
+
+  // Where the last button was, a tap can't be told from half of a double tap until that's over.
+  (point, missed) = each((middle(beside), 0), (middle(pressed), 3))
+  for _ in 0..10 {
+    wait(100ms)
+    touch(tab, point)
+  }
+
+  expect state(tab).has("{3 + 10 - missed} visits")
+}
