@@ -26,6 +26,19 @@ The first of the six nights has a coach. Any night can be chosen, and the browse
 
 There's one button, which needs a press and a release. Mute lets a noise that has begun play out.
 
+## Stray presses
+
+A tap or a click that's aimed at one button never works another that comes up under it.
+
+- **A double tap does what a single one does,** if the first takes its button away. A press counts
+  as the same tapping if it's where that button was, within 0.38 seconds of the last one's end.
+- **Tapping the evening's big button** counts as going on until there's a second's rest, so it never
+  presses the Midnight card or an ending card. Nor does a finger that's lifted from under a card.
+- **For 0.38 seconds after one of those cards comes up,** it takes no press where a button just was.
+- **While the evening runs, every press on the big button counts at once.** The one exception is in
+  the place of a button that was let go less than 0.38 seconds ago, and tapping doesn't prolong that.
+- Keys go by the focus, and aren't held back, apart from on the Midnight card.
+
 ## Coming back
 
 - **The night in play is back** after a reload, or after closing the page and opening it again in
@@ -179,6 +192,9 @@ counted in ticks, at twenty to the second.
 - The page's figures, bars, timeline, graphs and endings are read back against known answers.
 - Keys, the mouse and a finger work the button, through a pause, a hidden tab, a lost focus or a
   change of night. A touch that the browser cancels shuts the door in the evening, and pauses a raid.
+- In six windows, each button that gives way to another is pressed twice, by finger or by mouse.
+  In up to four, fingers tap and hold into the cards that come up by themselves. Most other page
+  tests run with no layout, where no press is stray.
 - Tapping a key into midnight doesn't use up the raid, and a stalled frame costs a quarter of a
   second at most.
 - While the clock runs, the door is open exactly when the button is held, and only the evening can
@@ -212,6 +228,7 @@ counted in ticks, at twenty to the second.
 | rules/visits.stet, rules/hindsight.stet | What each visit taught, and when a raid would have won |
 | rules/holds.stet | Proofs about a whole hold of the button, which the page doesn't call |
 | game.stet | The night that's being played, its clock, the button and the picked minute |
+| presses.stet, ruler.stet | Which button a tap or a click was aimed at |
 | scene/, panels/ | The house in SVG, and the HTML around it |
 | speaker.stet, synth.stet | The sounds |
 | progress.stet | The saved stars and marks |

@@ -11,12 +11,14 @@ import ./panels/look_back { NightStrip, Visits }
 import ./panels/minds { Minds }
 import ./panels/nights { NightPicker }
 import ./panels/timeline { Timeline }
+import ./presses
 import ./progress
+import ./ruler { Ruler, WindowRuler }
 import ./scene/house { House }
 import ./speaker
 import ./synth { Synth, WebAudio }
 
-with Synth = WebAudio {}
+with Synth = WebAudio {}, Ruler = WindowRuler {}
 
 // The kept night never takes up room that a win's stars might need.
 claim before progress.award { keeper.throw_away called }
@@ -27,6 +29,9 @@ view Page() {
     class.looking-back={game.is_looking_back}
     on.keydown={press_key(event)}
     on.keyup={game.let_go(:key(event.key))}
+    on.pointerdown={presses.begin(event)}
+    on.pointerup={presses.renew_aim(event)}
+    on.pointercancel={presses.renew_aim(event)}
   >
     <header><h1>"Quietly to the Fridge"</h1><MuteButton/><NightPicker/></header>
     <div class="play">

@@ -1,8 +1,9 @@
 import test_tabs { css, open_tab, wait }
-import ./helpers { Silence, begin, hold, hurry_downstairs }
+import ./helpers { NoLayout, Silence, begin, hold, hurry_downstairs }
+import ./ruler { Ruler }
 import ./synth { Synth }
 
-with test_tabs, Synth = Silence {}
+with test_tabs, Synth = Silence {}, Ruler = NoLayout {}
 
 test "a tap opens the fridge and sets Biscuit off, but tosses nothing" {
   tab = begin()

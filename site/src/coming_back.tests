@@ -1,12 +1,13 @@
 // Picking up a night after the page has been reloaded, or closed and opened again.
 import test_tabs { BrowserTab, css, open_tab, wait }
 import ./helpers {
-  Silence, begin, begin_night, card_title, clock, hold, is_open, look_back_at,
+  NoLayout, Silence, begin, begin_night, card_title, clock, hold, is_open, look_back_at,
   paused_after_three_visits, play_moves, readings, ready_to_raid, visit_lines, wait_until,
 }
+import ./ruler { Ruler }
 import ./synth { Synth }
 
-with test_tabs, Synth = Silence {}
+with test_tabs, Synth = Silence {}, Ruler = NoLayout {}
 
 fn stars_and_marks(tab: BrowserTab) -> (Int, Int) {
   (tab.count(css(".stars .earned")), tab.count(css(".one-go")))

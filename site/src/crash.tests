@@ -2,11 +2,12 @@
 // These tests turn them back by hand, and test/killed.mjs kills a real browser.
 import random
 import test_tabs { BrowserTab, css, open_blank_tab, open_tab, wait }
-import ./helpers { Silence, card_title, clock, hold, readings }
+import ./helpers { NoLayout, Silence, card_title, clock, hold, readings }
+import ./ruler { Ruler }
 import ./rules/levels { Level }
 import ./synth { Synth }
 
-with test_tabs, Synth = Silence {}
+with test_tabs, Synth = Silence {}, Ruler = NoLayout {}
 
 type Texts = List<(Text, Text?)>
 

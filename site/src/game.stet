@@ -1,5 +1,6 @@
 // The night that's being played, and the clock and the button that drive it.
 import ./keeper
+import ./presses
 import ./progress
 import ./rules/attempt { Attempt, Step }
 import ./rules/diary { Event }
@@ -181,12 +182,14 @@ task keep_time {
     speed = if @is_hurrying { hurrying_speed } else { 1.0 }
     @part_tick += seconds * speed * F64(ticks_per_second)
     last_frame = frame
+    if @has_settled { presses.expect_card(frame) }
     if not is_tick_due() { continue }
     while is_tick_due() {
       @part_tick -= 1.0
       tick()
     }
 
+    if @halt == :midnight { presses.expect_card(frame) }
     keep_or_finish()
   }
 }

@@ -1,10 +1,11 @@
 import test_tabs { becomes_true, css, open_tab, wait }
 import ./helpers {
-  Silence, begin, card_title, clock, hold, hold_button, hurry_downstairs, ready_to_raid,
+  NoLayout, Silence, begin, card_title, clock, hold, hold_button, hurry_downstairs, ready_to_raid,
 }
+import ./ruler { Ruler }
 import ./synth { Synth }
 
-with test_tabs, Synth = Silence {}
+with test_tabs, Synth = Silence {}, Ruler = NoLayout {}
 
 test "nothing happens until the evening is begun, which Space can do" {
   tab = open_tab("/")

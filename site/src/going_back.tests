@@ -1,14 +1,15 @@
 // Playing on from a minute that's been picked.
 import test_tabs { css, wait }
 import ./helpers {
-  Silence, begin_night, card_title, clock, hold, hold_button, hurry_downstairs, is_open,
+  NoLayout, Silence, begin_night, card_title, clock, hold, hold_button, hurry_downstairs, is_open,
   look_back_at, paused_after_three_visits, play_moves, readings, ready_to_raid, visit_lines,
   wait_until,
 }
+import ./ruler { Ruler }
 import ./rules/levels { Move }
 import ./synth { Synth }
 
-with test_tabs, Synth = Silence {}
+with test_tabs, Synth = Silence {}, Ruler = NoLayout {}
 
 test "playing from a minute when the fridge was open drops that visit, and all that came after" {
   tab = paused_after_three_visits()

@@ -1,4 +1,5 @@
 import test_tabs { BrowserTab, css, open_tab, wait }
+import ./ruler { Control, Ruler }
 import ./rules/attempt { Attempt }
 import ./rules/kept_night
 import ./rules/levels { Level, Move }
@@ -9,6 +10,13 @@ pub data Silence {}
 pub Silence is Synth {
   fn switch_on(self) {}
   fn play(self, _tone: Tone) {}
+}
+
+// With nothing measured, no press is stray, and a test needn't move to Chromium.
+pub data NoLayout {}
+
+pub NoLayout is Ruler {
+  fn controls(self) -> List<Control> { [] }
 }
 
 pub const hold_button = "Hold to open the fridge"

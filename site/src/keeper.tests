@@ -1,12 +1,13 @@
 // The kept night is shared by all of a browser's tabs, and shares its room with the stars.
 import test_tabs { BrowserTab, css, open_tab, wait }
 import ./helpers {
-  Silence, begin_night, card_title, clock, hold, look_back_at, paused_after_three_visits,
+  NoLayout, Silence, begin_night, card_title, clock, hold, look_back_at, paused_after_three_visits,
   ready_to_raid, wait_until,
 }
+import ./ruler { Ruler }
 import ./synth { Synth }
 
-with test_tabs, Synth = Silence {}
+with test_tabs, Synth = Silence {}, Ruler = NoLayout {}
 
 // The night's number, its card and its clock, as a new tab finds them.
 fn opens_on() -> List<Text> {

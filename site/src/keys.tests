@@ -1,9 +1,12 @@
 // The ways of holding the button, alone and together.
 import test_tabs { becomes_true, css, open_tab, role, wait }
-import ./helpers { Silence, begin, card_title, clock, hold_button, is_open, ready_to_raid }
+import ./helpers {
+  NoLayout, Silence, begin, card_title, clock, hold_button, is_open, ready_to_raid,
+}
+import ./ruler { Ruler }
 import ./synth { Synth }
 
-with test_tabs, Synth = Silence {}
+with test_tabs, Synth = Silence {}, Ruler = NoLayout {}
 
 test "Enter holds the button too" {
   tab = begin()

@@ -1,12 +1,13 @@
 // Looking back, which changes nothing.
 import test_tabs { css, wait }
 import ./helpers {
-  Silence, begin_night, card_title, clock, hold, hurry_downstairs, is_open, look_back_at,
+  NoLayout, Silence, begin_night, card_title, clock, hold, hurry_downstairs, is_open, look_back_at,
   paused_after_three_visits, play_moves, readings, ready_to_raid, visit_lines, wait_until,
 }
+import ./ruler { Ruler }
 import ./synth { Synth }
 
-with test_tabs, Synth = Silence {}
+with test_tabs, Synth = Silence {}, Ruler = NoLayout {}
 
 test "each visit says what it taught, and picking one shows five minutes before it" {
   tab = paused_after_three_visits()

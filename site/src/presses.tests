@@ -1,9 +1,6 @@
 // A press works only the button that it was aimed at, whatever comes up under it.
 import test_tabs { BoundingBox, BrowserTab, css, open_blank_tab, wait }
 import ./helpers { Silence, card_title, clock, hold_button, readings, visit_lines, wait_until }
-import ./rules/attempt { Attempt }
-import ./rules/kept_night
-import ./rules/levels { Level, Move }
 import ./rules/time { midnight, ticks_per_minute }
 import ./synth { Synth }
 
@@ -103,20 +100,20 @@ test "on a sideways phone, neither tapping into midnight nor a double tap begins
 }
 
 const windows = [(320, 568), (390, 700), (768, 1024), (568, 320), (780, 280), (1280, 720)]
-const controls = "button, input"
+const any_control = "button, input"
 
 // All that a press could change, but not what the clock does.
 fn state(tab: BrowserTab) -> List<Text> {
   kept = tab.stored(:local, "night") else ""
   picked = if tab.is_visible("Minute") { tab.value("Minute") } else { "" }
   [card_title(tab), caption(tab), picked, "{kept.split_text("open").list().size - 1} visits"]
-    + tab.texts(css("[aria-current=step] b, .note :focus, #hold:focus strong"))
+    + tab.texts(css("[aria-current=step] b"))
     + ["{tab.count(css("[aria-pressed=true]"))} switched on"]
 }
 
 // A point in each control that has come up where one of these was.
 fn traps(tab: BrowserTab, before: [BoundingBox], window: (Int, Int)) -> List<Point> {
-  after = tab.bounding_boxes(css(controls)).filter(box => not before.has(box))
+  after = tab.bounding_boxes(css(any_control)).filter(box => not before.has(box))
   before.flat_map(was => after.filter_map(box => {
     (x, y) = (max(was.x, box.x), max(max(was.y, box.y), 0.0))
     width = min(was.x + was.width, box.x + box.width) - x
@@ -182,10 +179,13 @@ test "in any window, a second tap or click anywhere on a button works nothing th
   button = tab.bounding_box(name)
   press(tab, middle(button), by_mouse)
   wait(300ms)
-  after_one = state(tab)
+  (after_one, focused) = (state(tab), tab.texts(css("button:focus")))
   for point in traps(tab, [button], windows[size]) + [middle(button)] {
     press(tab, point, by_mouse)
     expect state(tab) == after_one
+
+    // Pause stays where it is, and a press on any disabled button takes the focus away.
+    if name != "Pause" { expect tab.texts(css("button:focus")) == focused }
   }
 }
 
@@ -195,7 +195,7 @@ test "in any window, a card that comes up by itself takes no tap that was meant 
   is_raid = each(false, true)
   tab = open_at(window, if is_raid { midnight + 24 } else { midnight - 4 })
   tab.press(if is_raid { "space" } else { "escape" })
-  covered = tab.bounding_boxes(css(controls))
+  covered = tab.bounding_boxes(css(any_control))
   title = if is_raid { "You lost your nerve" } else { "Midnight" }
   while card_title(tab) == "" { wait(100ms) }
   wait(200ms)
@@ -267,4 +267,20 @@ test "in the evening, every tap on the big button counts, however soon and howev
   }
 
   expect state(tab).has("{3 + 10 - missed} visits")
+}
+
+test "a second tap that just misses is still half of the double tap, but a neighbor's isn't" {
+  set_time_limit(120s)
+  tab = open_on(:paused, (390, 700))
+  tab.press_in("Look back", "enter")
+  (earlier, later) = (tab.bounding_box("A minute earlier"), tab.bounding_box("A minute later"))
+  for _ in 0..3 { touch(tab, middle(earlier)) }
+  touch(tab, (later.x + 2.0, middle(later).1))
+  expect clock(tab) == "9:48 pm"
+  play = tab.bounding_box("Play from here")
+  for past_edge in [-4.0, 8.0] {
+    touch(tab, (play.x + play.width + past_edge, middle(play).1))
+  }
+
+  expect tab.is_visible(hold_button) and state(tab).has("3 visits")
 }

@@ -1,12 +1,13 @@
 import test_tabs { BrowserTab, css, open_tab, wait }
 import ./helpers {
-  Silence, begin, begin_night, card_title, clock, hold, hurry_downstairs, look_back_at, play_moves,
-  play_until_midnight, ready_to_raid, wait_until,
+  NoLayout, Silence, begin, begin_night, card_title, clock, hold, hurry_downstairs, look_back_at,
+  play_moves, play_until_midnight, ready_to_raid, wait_until,
 }
+import ./ruler { Ruler }
 import ./rules/levels { Move }
 import ./synth { Synth }
 
-with test_tabs, Synth = Silence {}
+with test_tabs, Synth = Silence {}, Ruler = NoLayout {}
 
 fn lit_stars(tab: BrowserTab) -> Int { tab.count(css("nav .lit")) }
 

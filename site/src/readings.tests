@@ -1,10 +1,11 @@
 // These read back the gauges and labels that a player steers by.
 import test_tabs { BrowserTab, css, open_tab, wait }
-import ./helpers { Silence, begin, hold, hold_button, play_until_midnight, ready_to_raid }
+import ./helpers { NoLayout, Silence, begin, hold, hold_button, play_until_midnight, ready_to_raid }
+import ./ruler { Ruler }
 import ./rules/levels
 import ./synth { Synth }
 
-with test_tabs, Synth = Silence {}
+with test_tabs, Synth = Silence {}, Ruler = NoLayout {}
 
 fn begin_second_night() -> BrowserTab {
   tab = open_tab("/")

@@ -1,9 +1,10 @@
 import test_tabs { BrowserTab, css, open_tab, wait }
-import ./helpers { Silence, begin, card_title, hold, play_until_midnight, ready_to_raid }
+import ./helpers { NoLayout, Silence, begin, card_title, hold, play_until_midnight, ready_to_raid }
+import ./ruler { Ruler }
 import ./rules/levels
 
 test "the fridge and the squeal are heard until the page is muted"
-    with test_tabs, Synth = Silence {} {
+    with test_tabs, Synth = Silence {}, Ruler = NoLayout {} {
   tab = begin()
   tab.press("space")
   expect Synth.play.calls.map(call => call.args.tone.from) == [170, 2300, 900]
@@ -28,7 +29,8 @@ fn count_squeals(tones: [Tone], pitch: Int) -> Int {
   tones.count(tone => tone.from == pitch and tone.to == 2 * pitch)
 }
 
-test "the squeal that gives the raid away is heard" with test_tabs, Synth = Silence {} {
+test "the squeal that gives the raid away is heard"
+    with test_tabs, Synth = Silence {}, Ruler = NoLayout {} {
   tab = third_night_at_midnight()
   earlier = Synth.play.calls.size
   hold(tab, 4s)
@@ -38,7 +40,7 @@ test "the squeal that gives the raid away is heard" with test_tabs, Synth = Sile
 
 // The taps fall before, in and after the noises that these pigs already suspect.
 test "each pig is heard as soon as it's seen to squeal, and never while it's quiet"
-    with test_tabs, Synth = Silence {} {
+    with test_tabs, Synth = Silence {}, Ruler = NoLayout {} {
   set_time_limit(120s)
   (night, neighbor, neighbors_pitch) = each(
     ("Night 3: Mind the Gap, 0 stars", "mabel", 1100),
@@ -67,7 +69,7 @@ test "each pig is heard as soon as it's seen to squeal, and never while it's qui
 type WayOn = carry_on | play_from_here | hold_raid
 
 test "however a night that has come back is taken up, that switches the sound on"
-    with test_tabs, Synth = Silence {} {
+    with test_tabs, Synth = Silence {}, Ruler = NoLayout {} {
   way = each(WayOn.all)
   tab = ready_to_raid()
   if way == :hold_raid { tab.key_down("space") }

@@ -1,8 +1,11 @@
 // The one button, and the two things that it spends: lettuce and the baby's sleep.
 import icons { Icon }
 import ../game
+import ../presses
 import ../rules/night { Night, raid_ticks, toss_ticks }
 import ../rules/time { EveningMinute, midnight }
+
+pub const hold_label = "Hold to open the fridge"
 
 pub view Controls() {
   <div class="controls">
@@ -26,11 +29,13 @@ view HoldButton() {
     id="hold"
     class="hold plain"
     class.held={game.night.held is not none}
-    aria-label="Hold to open the fridge"
+    aria-label={hold_label}
     aria-disabled={not game.can_grab}
     autofocus={game.can_grab}
     style.--filled="{hold_percent(game.night)}%"
-    on.pointerdown={if event.button == 0 { game.grab(:pointer(event.id)) }}
+    on.pointerdown={
+      if event.button == 0 and not presses.is_stray(event) { game.grab(:pointer(event.id)) }
+    }
     on.pointermove={}
     on.pointerup={game.let_go(:pointer(event.id))}
     on.pointercancel={game.lose_grip(:pointer(event.id))}

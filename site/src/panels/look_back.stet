@@ -1,6 +1,7 @@
 // The night so far, on which to pick a minute or a visit.
 import icons { Icon }
 import ../game
+import ../presses
 import ../progress
 import ../rules/story
 import ../rules/time { EveningMinute, clock_face, latest_minute, ticks_per_hour, ticks_per_minute }
@@ -55,6 +56,7 @@ pub view NightStrip() {
           max={@latest}
           style.--reach="{share(@latest * ticks_per_minute, @end)}%"
           value={@minute}
+          on.touchstart={if presses.was_stray() { event.prevent_default() }}
           on.input={slide_to(value)}
         />
       </div>
