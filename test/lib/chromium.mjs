@@ -103,6 +103,35 @@ class Browser {
     return this.send("Emulation.setDeviceMetricsOverride", { width, height, deviceScaleFactor: 1, mobile: false })
   }
 
+  // `theme` is "light", "dark", or null for the page's own colors. Nothing is animated in any of them.
+  forceColors(theme) {
+    const features = {
+      "forced-colors": theme ? "active" : "none",
+      "prefers-color-scheme": theme ?? "dark",
+      "prefers-reduced-motion": "reduce",
+    }
+    return this.send("Emulation.setEmulatedMedia", {
+      features: Object.entries(features).map(([name, value]) => ({ name, value })),
+    })
+  }
+
+  box(selector) {
+    return this.run(selector => document.querySelector(selector).getBoundingClientRect().toJSON(), selector)
+  }
+
+  // The [red, green, blue] of each pixel in a box of the window.
+  async pixels({ x, y, width, height }) {
+    const clip = { x: Math.round(x), y: Math.round(y), width: Math.ceil(width), height: Math.ceil(height), scale: 1 }
+    const { data } = await this.send("Page.captureScreenshot", { clip, optimizeForSpeed: true })
+    const bytes = Buffer.from(await this.run(async png => {
+      const picture = await createImageBitmap(new Blob([Uint8Array.fromBase64(png)]))
+      const pen = new OffscreenCanvas(picture.width, picture.height).getContext("2d")
+      pen.drawImage(picture, 0, 0)
+      return new Uint8Array(pen.getImageData(0, 0, picture.width, picture.height).data).toBase64()
+    }, data), "base64")
+    return Array.from({ length: bytes.length / 4 }, (_, i) => [bytes[4 * i], bytes[4 * i + 1], bytes[4 * i + 2]])
+  }
+
   // Opens the page, after putting these texts in its storage.
   async open(stored = {}) {
     await this.send("Page.navigate", { url: `${this.origin}/licenses.txt` })
