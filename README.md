@@ -26,6 +26,9 @@ The first of the six nights has a coach. Any night can be chosen, and the browse
 
 There's one button, which needs a press and a release. Mute lets a noise that has begun play out.
 
+In a contrast theme, the meters, bars and buttons take the theme's colors, and stars that aren't won
+and leaves that are gone shrink to dots. The house and the graphs keep their own colors.
+
 ## Stray presses
 
 A tap or a click that's aimed at one button never works another that comes up under it.
@@ -203,6 +206,8 @@ counted in ticks, at twenty to the second.
 - Every card's title and buttons are in view, in six windows from 320 by 568 up. In eleven, the
   controls and every pig's figures are in view during play and while looking back, the moons stay
   in their markers, and the Midnight card leaves the timeline clear.
+- In Chromium's light and dark forced colors, at 1280 by 720, the stars, hand, meters and leaves are
+  read back from pixels. On three screens, each fill and each state of an element still shows.
 - A squeal is played as it begins, unless the clock is hurried. Once muted, nothing new is played.
   Chromium plays the noises with no error, but nobody has listened to them.
 

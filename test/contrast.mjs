@@ -42,7 +42,7 @@ inBothThemes("the stars, the hand, the baby's meter and the bars can be read", a
     progress: `{"stars":{"full_house":1}}`,
     night: keptNight("kettle", [tap(2), tap(5), tap(8)], 11),
   })
-  const star = (night, number) => ink(`nav button:nth-of-type(${night}) .pips > :nth-child(${number})`, 0.2, 0.8)
+  const star = (night, number) => ink(`nav button:nth-of-type(${night}) .pips`, (number - 1) / 3, number / 3)
   const won = await star(6, 1)
   assert(await star(6, 2) < won / 2)
   for (const night of [1, 2, 3, 4, 5]) assert(await star(night, 2) < won / 2, `night ${night} shows a star`)

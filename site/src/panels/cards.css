@@ -52,4 +52,9 @@ kbd { border-color: #fff6; background: none; color: inherit }
   button { padding-inline: 0.5rem; font-size: 0.8rem }
 }
 
+@media (forced-colors: active) {
+  .note { outline: 2px solid }
+  .note::before { display: none }
+}
+
 @keyframes stick { from { opacity: 0; scale: 1.06 } }

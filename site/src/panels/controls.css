@@ -79,3 +79,18 @@
 
   .hold, .choices { grid-area: 2 / 1 / 3 / 3 }
 }
+
+/* A contrast theme drops every fill that isn't in its own colors. */
+@media (forced-colors: active) {
+  .hold, .hold.held { border-color: CanvasText; background: linear-gradient(90deg, CanvasText var(--filled), Canvas var(--filled)); box-shadow: none; color: #fff; outline-color: Highlight; forced-color-adjust: none }
+
+  /* The words are the opposite of whatever is behind them, as the fill goes by. */
+  .hold > * { mix-blend-mode: difference }
+
+  .leaves :global(svg) { fill: currentColor }
+  .gone :global(svg) { scale: 0.3 }
+  .track { outline: 1px solid }
+  .track::after { width: 4px; background: Canvas }
+  .fill, .restless .fill { background: CanvasText }
+  .restless .track { outline: 3px double; outline-offset: 1px }
+}

@@ -93,3 +93,9 @@ input::-moz-range-thumb { box-sizing: border-box; width: var(--thumb); height: 1
 }
 
 @media (max-height: 36rem) { .look-back :global(.key) { display: none } }
+
+@media (forced-colors: active) {
+  .night-strip { outline: 1px solid }
+  .noise { border: 1px solid }
+  .visit.picked { --tone: HighlightText; border-color: Highlight; background: Highlight; color: HighlightText; outline-color: HighlightText; outline-offset: -4px; forced-color-adjust: none }
+}

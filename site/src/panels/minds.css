@@ -103,3 +103,16 @@ hgroup p { color: var(--dim); font-size: 0.75rem; line-height: 1.2 }
   .column p { grid-template-rows: 0.9rem 0.8rem; margin-top: 0.15rem; font-size: 0.65rem }
   .column p :global(svg) { width: 0.8rem; height: 0.8rem }
 }
+
+@media (forced-colors: active) {
+  .mind.squealing { outline: 3px solid Highlight }
+  .verdict.fooled { background: Highlight; color: HighlightText; outline-color: Highlight; forced-color-adjust: none }
+  .verdict:not(:focus-visible), .well { outline: 1px solid; outline-offset: -1px }
+  .ringing .well { outline: 2px solid Highlight; outline-offset: 1px }
+  .well::after { background: Canvas }
+  .bar { background: CanvasText; opacity: 1 }
+  .bar + .bar { border-bottom: 1px solid Canvas }
+
+  /* The graph keeps its own colors, so its legend does too. */
+  .as-legend .name :global(svg) { border-radius: 0.15rem; background: var(--well); box-shadow: 0 0 0 2px var(--well); color: var(--tone); forced-color-adjust: none }
+}

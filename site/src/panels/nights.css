@@ -29,3 +29,10 @@ button[aria-current="step"] { box-shadow: inset 0 0 0 2px #bfe6ec; color: var(--
   button { padding-block: 0.2rem }
   .pips { font-size: 0.6rem }
 }
+
+/* A contrast theme has one color for every star, so those still to be won shrink to dots. */
+@media (forced-colors: active) {
+  button[aria-current="step"] { border-color: Highlight; background: ButtonFace; box-shadow: inset 0 0 0 2px Highlight; color: ButtonText; outline-color: Highlight; forced-color-adjust: none }
+  .pips, .lit, .mark { color: ButtonText }
+  .pips span:not(.lit) { display: inline-block; scale: 0.35 }
+}

@@ -59,3 +59,9 @@ ol { margin: 0; padding: 0; list-style: none }
   .clock { flex: 1 }
   .strip { order: 1; flex-basis: 100% }
 }
+
+@media (forced-colors: active) {
+  .strip { outline: 1px solid }
+  .marker { border: 1px solid }
+  .hand { background: CanvasText; outline: 1px solid Canvas }
+}
