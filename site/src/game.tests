@@ -189,3 +189,11 @@ test "a tap isn't turned into a toss by hurrying in the middle of it" {
   tab.key_up("space")
   expect tab.texts(css(".lettuce b")) == ["6 of 6"]
 }
+
+test "a last tap that came too late is told when it has to come" {
+  set_time_limit(120s)
+  tab = helpers.begin_night(1)
+  helpers.play_moves(tab, [:feed(13), :peek(23), :feed(43), :peek(53), :peek(83), :raid(182)])
+  expect tab.texts(css(".note h2 + p")) == ["Biscuit heard the fridge (45), and squeals over 40."]
+  expect tab.has_text(css(".tip"), "when Biscuit has gone quiet, but before the kettle at 10:12")
+}
