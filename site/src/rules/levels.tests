@@ -86,3 +86,44 @@ test "using every leaf costs a star, and so does a noisy evening" {
   noise: List<Move> = [:peek(0), :peek(4), :peek(8)]
   expect stars(play(:kettle, noise + solution(:kettle))) == [:snack, :spare_leaf]
 }
+
+// The tick of the last time of day that the first night's tip names, or else the evening's end.
+fn tips_deadline() -> Int {
+  word = tip(:kettle).words().list().last_where(word => word.has(':')) else return time.midnight
+  numbers = word.replace(".", "").split(':').list().filter_map(part => part.to_int())
+  ((numbers[0] - 9) * 60 + numbers[1]) * ticks_per_minute
+}
+
+fn visit(edit night: Night, start: Int, length: Int) {
+  while night.tick < start { night.advance() }
+  night.open_fridge()
+  for _ in 0..length { night.advance() }
+  night.shut_fridge()
+}
+
+// The ticks from a kettle to its feed, and from the end of that to the tap.
+type Round = (Int, Int)
+
+fn expect_tip_wins(rounds: [Round]) {
+  var night = Night(Level.kettle.setup())
+  for i, (feed_delay, tap_delay) in rounds {
+    visit(edit night, night.schedule[i].tick_in_hour() + feed_delay, 20)
+    visit(edit night, night.tick + tap_delay, 2)
+  }
+
+  while night.pigs[0].is_squealing() { night.advance() }
+  expect night.tick < tips_deadline()
+  while night.tick < tips_deadline() {
+    var ending = copy night
+    visit(edit ending, night.tick, 2)
+    visit(edit ending, 182 * ticks_per_minute, raid_ticks)
+    expect ending.pigs[0].expectation(:fridge) == 36 and ending.stage == :over(:snack)
+    for _ in 0..ticks_per_minute - night.tick % ticks_per_minute { night.advance() }
+  }
+}
+
+test "doing as the first night's tip says wins it, at any minute that the tip allows" {
+  // The last is as slow as "just after" and "soon" could be.
+  rounds: List<Round> = [(0, 0), (8, 60), (40, 120)]
+  expect_tip_wins([each(rounds), each(rounds)])
+}
