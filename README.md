@@ -191,7 +191,8 @@ counted in ticks, at twenty to the second.
 - Chromium is killed ten seconds after a win, a loss and a change of night. Runs of three nights,
   which end in every way, have their saved texts turned back to each moment, as a crash would.
 - Each night can be won with three stars, and the coach's advice wins the first. What the coach
-  says comes true for players who obey it only now and then.
+  says comes true for players who obey it only now and then. The first night's tip wins with its
+  last tap at any minute that it allows. The other nights' tips are hints, and aren't played out.
 - The page's figures, bars, timeline, graphs and endings are read back against known answers.
 - Keys, the mouse and a finger work the button, through a pause, a hidden tab, a lost focus or a
   change of night. A touch that the browser cancels shuts the door in the evening, and pauses a raid.

@@ -33,7 +33,7 @@ pub fn Level.briefing(self) -> Str {
 
 // This is offered after a night has been lost.
 pub table tip(level: Level) -> Str {
-  :kettle     => "Feed just after the kettle, and tap between kettles. Do that twice, and then tap once more."
+  :kettle     => "Feed just after the kettle at 9:12 and at 9:42, and tap soon after each feed. Then tap once more when Biscuit has gone quiet, but before the kettle at 10:12."
   :cuckoo     => "Only the kettle stops at midnight, and it boils just three times. Don’t miss one."
   :gap        => "Both of them hear the footsteps. At midnight, wait for the cuckoo to fade."
   :both_ends  => "The Admiral is a slow learner, so feed after nearly every noise, and fit the taps between."
