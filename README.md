@@ -104,6 +104,19 @@ At the edges:
 - The very moment that the baby woke can be looked at, but not played from. So a baby that wakes on
   the stroke of midnight leaves no "Back to midnight".
 
+## Known limits
+
+- **A second tab can throw away the kept night,** as by "Try again" on an old ending card. The tab
+  that was playing that night loses it if it's reloaded before it's played again.
+- **A second tab is a way back that keeps the mark.** A raid that's lost in one can still be won "in
+  one go" in another that was opened before it.
+- **Space takes up a paused raid wherever the focus is,** except on "Look back", and so does Enter on
+  the big button, which has the focus. One short press of either loses the raid.
+- **At 568 by 320, and up to about 608 by 342,** the pigs' figures are below the bottom of the window,
+  and the Midnight card can cover the timeline.
+- As "Coming back" says, there's no notice when a night can't be kept, and a raid that has come back
+  may be silent.
+
 ## The rules
 
 ### Proved
@@ -239,6 +252,9 @@ counted in ticks, at twenty to the second.
 | speaker.stet, synth.stet | The sounds |
 | progress.stet | The saved stars and marks |
 | keeper.stet | The night that the browser keeps |
+
+The scripts in test/ kill Chromium and force its colors, which a page test can't. The one in slow/
+plays a whole night in real time first, so it's run by hand, as its top lines say.
 
 It uses Stet's look, icons and tooltips, and leaves six parts that might have fitted.
 widgets/dialog is modal, but the timeline, the pigs' cards and the button have to stay in reach
