@@ -1,7 +1,6 @@
 #!/usr/bin/env node
 // A night that's played in real time, and won, outlasts a browser that's killed ten seconds later.
 //     stet build && SITE=site/tmp/site slow/killed_after_a_whole_night.mjs
-import assert from "node:assert/strict"
 import { sleep, withProfile } from "../test/lib/chromium.mjs"
 
 const goodEvening = [["9:13", 1000], ["9:23", 100], ["9:43", 1000], ["9:53", 100], ["10:00", 100]]
@@ -18,11 +17,11 @@ await withProfile(async start => {
   await browser.press("Creep downstairs")
   await browser.waitFor(".clock", "12:02 am")
   await browser.hold(() => browser.waitFor("#hold small", "The night is over"))
-  await sleep(8000)  // Reading the page takes two seconds more.
-  assert.deepEqual(await browser.opening(), ["Cake, in perfect silence", "Night 1: The Kettle, 3 stars, in one go"])
+  await sleep(10_000)
+  await browser.expectShown(["Cake, in perfect silence", "Night 1: The Kettle, 3 stars, in one go"])
   await browser.kill()
 
   const restarted = await start()
   await restarted.open()
-  assert.deepEqual(await restarted.opening(), ["Night 2: The Cuckoo", "Night 1: The Kettle, 3 stars, in one go"])
+  await restarted.expectShown(["Night 2: The Cuckoo", "Night 1: The Kettle, 3 stars, in one go"])
 })

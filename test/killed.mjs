@@ -1,7 +1,6 @@
 #!/usr/bin/env node
 // Chromium writes a page's texts to disk five seconds after the first save, and then only once a
 // minute. So each of these plays for longer than that, ends the night, and kills the browser.
-import assert from "node:assert/strict"
 import { test } from "node:test"
 import { sleep, withProfile } from "./lib/chromium.mjs"
 import { goodEvening, keptNight } from "./lib/nights.mjs"
@@ -36,5 +35,5 @@ test("a browser that's killed keeps every star, and no night that's over", { con
 
       const restarted = await start()
       await restarted.open()
-      assert.deepEqual(await restarted.opening(), opening)
+      await restarted.expectShown(opening)
     })))))

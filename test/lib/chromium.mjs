@@ -1,5 +1,6 @@
 // Drives the built page in Chromium, in real time. It's for what a page test can't do, which is to
 // kill the browser or to force its colors.
+import assert from "node:assert/strict"
 import { spawn } from "node:child_process"
 import { once } from "node:events"
 import { mkdtemp, readFile, rm } from "node:fs/promises"
@@ -7,6 +8,7 @@ import { createServer } from "node:http"
 import { tmpdir } from "node:os"
 import { extname, join } from "node:path"
 import { setTimeout as sleep } from "node:timers/promises"
+import { isDeepStrictEqual } from "node:util"
 
 export { sleep }
 
@@ -166,10 +168,13 @@ class Browser {
     await this.send("Input.dispatchKeyEvent", { type: "keyUp", key: " ", code: "Space" })
   }
 
-  // The card that's up, and the name of each night's button that has a star.
-  async opening() {
-    await sleep(2000)
-    const names = await this.run(() => [...document.querySelectorAll("nav button")].map(it => it.ariaLabel))
-    return [...await this.texts(".note h2"), ...names.filter(name => !name.includes("0 stars"))]
+  // Expects the card that's up, and then the name of each night's button that has a star. The page
+  // reads its files a moment after it opens, which is longer on a busy machine.
+  async expectShown(expected) {
+    for (const deadline = Date.now() + 10_000; ; await sleep(100)) {
+      const names = await this.run(() => [...document.querySelectorAll("nav button")].map(it => it.ariaLabel))
+      const shown = [...await this.texts(".note h2"), ...names.filter(name => !name.includes("0 stars"))]
+      if (isDeepStrictEqual(shown, expected) || Date.now() > deadline) return assert.deepEqual(shown, expected)
+    }
   }
 }
