@@ -81,9 +81,18 @@ fn hit_by(event: PointerEvent) -> Text? { control_hit(try browser.event_of(event
 
 fn is_near(event: PointerEvent, control: Control) -> Bool {
   // A control that hasn't moved mustn't take presses from its neighbors.
-  margin = if Ruler.controls().has(control) { 0.0 } else { wobble }
+  margin = if is_in_place(control) { 0.0 } else { wobble }
   control.left - margin <= event.client_x <= control.right + margin
     and control.top - margin <= event.client_y <= control.bottom + margin
+}
+
+// A button shrinks or sinks a little while it's pressed, which isn't moving.
+fn is_in_place(control: Control) -> Bool {
+  Ruler.controls().any(
+    now => now.name == control.name
+      and (now.left - control.left).abs() < wobble / 2.0
+      and (now.top - control.top).abs() < wobble / 2.0
+  )
 }
 
 task drop_strays {
