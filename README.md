@@ -160,11 +160,11 @@ counted in ticks, at twenty to the second.
   baby and clock, the Midnight card if that was up, and whether it had gone back. The one change is
   that an evening's open door is shut.
 - **No saved text can bring back a night that's over,** or one that no presses could have made.
-- **Keeping, finding or throwing away a night never writes over the stars,** or any saved text but
-  the night and a count of those thrown away. This one is in keeper.stet. It's just a part of
-  "keeping a night never costs a saved star". That the night gives up its room for a win's stars is
-  only tested: app.stet proves only that the page asks to throw it away first. What outlasts a
-  killed browser is only tested too.
+- **Keeping, finding or throwing away a night never writes over the saved stars,** or any other saved
+  text but the night and a count of those thrown away. This one is in keeper.stet. It's just a part
+  of "keeping a night never costs a saved star". That the night gives up its room for a win's stars
+  is only tested: app.stet proves only that the page asks to throw it away first. The files that
+  outlast a killed browser, and putting things right from them, are only tested too.
 
 ### Where the proofs stop
 
@@ -175,6 +175,7 @@ counted in ticks, at twenty to the second.
   winning minutes all pass them on by `after_step`, so a slip there would be the same in all four.
 - Nothing else about the page is proved. These are only tested:
   - turning frames into ticks and presses into holds, and drawing the night;
+  - which button a press was aimed at;
   - that looking back changes nothing, and the wording of the winning minutes;
   - that the stars and the night are saved at all, when they are, and which tab's night is kept;
   - that the page opens on a kept night silently, with the clock stopped.
