@@ -114,6 +114,8 @@ At the edges:
   the big button, which has the focus. One short press of either loses the raid.
 - **At 568 by 320, and up to about 608 by 342,** the pigs' figures are below the bottom of the window,
   and the Midnight card can cover the timeline.
+- **A double Enter on "Creep downstairs"** loses the raid.
+- **For 0.38 seconds after a button goes,** a press on the big button in that same spot is dropped.
 - As "Coming back" says, there's no notice when a night can't be kept, and a raid that has come back
   may be silent.
 
