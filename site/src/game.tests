@@ -3,6 +3,7 @@ import ./helpers {
   NoLayout, Silence, begin, card_title, clock, hold, hold_button, hurry_downstairs, ready_to_raid,
 }
 import ./ruler { Ruler }
+import ./rules/levels
 import ./synth { Synth }
 
 with test_tabs, Synth = Silence {}, Ruler = NoLayout {}
@@ -196,4 +197,47 @@ test "a last tap that came too late is told when it has to come" {
   helpers.play_moves(tab, [:feed(13), :peek(23), :feed(43), :peek(53), :peek(83), :raid(182)])
   expect tab.texts(css(".note h2 + p")) == ["Biscuit heard the fridge (45), and squeals over 40."]
   expect tab.has_text(css(".tip"), "when Biscuit has gone quiet, but before the kettle at 10:12")
+}
+
+test "a raid on two untaught pigs blames them both, and no minute would have won" {
+  set_time_limit(120s)
+  tab = helpers.begin_night(2)
+  helpers.wait_until(tab, 180)
+  tab.click("Creep downstairs")
+  expect tab.texts(css("#hold strong")) == ["Raid the fridge"]
+  helpers.play_moves(tab, [:raid(182)])
+  expect tab.texts(css(".note h2 + p, .hindsight")) == [
+    "Biscuit heard the fridge (100), and squeals over 40. Mabel heard the fridge (100), and squeals over 30.",
+    "No minute would have won. Biscuit and Mabel weren’t fooled at midnight.",
+  ]
+  expect tab.has_text(css(".tip"), "Tip: Only the kettle stops at midnight")
+}
+
+test "a win with no leaf left has two stars, and a screen reader is told which" {
+  set_time_limit(120s)
+  tab = helpers.begin_night(1)
+  feeds = List.filled_by(6, i => levels.Move.feed(13 + i * 30))
+  helpers.play_moves(tab, feeds + [:peek(169), :peek(175), :raid(182)])
+  expect tab.texts(css(".mind b"))[..2] == ["36", "96"] and tab.count(css(".one-go")) == 1
+  expect List.filled_by(
+    3,
+    i => tab.attribute(css(".stars li:nth-of-type({i + 1}) svg"), "aria-label") else "",
+  ) == ["Earned:", "Earned:", "Missed:"]
+  expect tab.texts(css(".stars li:not(.earned)")) == ["Have a leaf left over"]
+}
+
+test "letting go and dozing off are each explained, with no tip" {
+  set_time_limit(120s)
+  tab = helpers.begin_night(1)
+  account = css(".note h2 + p, .tip")
+  helpers.play_moves(tab, [:feed(13), :peek(23), :feed(43), :peek(53), :peek(60)])
+  helpers.wait_until(tab, 182)
+  hold(tab, 1s)
+  wait(2s)
+  expect tab.texts(account)
+    == ["The cake is right at the back. Keep holding until the button has filled."]
+  tab.click("Back to midnight")
+  tab.click("Creep downstairs")
+  wait(27s)
+  expect tab.texts(account) == ["One o’clock came, and you never opened the fridge."]
 }

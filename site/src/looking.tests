@@ -127,3 +127,21 @@ test "choosing a night puts an end to looking back" {
   tab.click("Night 2: The Cuckoo, 0 stars")
   expect card_title(tab) == "Night 2: The Cuckoo" and clock(tab) == "9:00 pm"
 }
+
+test "the hint warns that playing on gives up the mark, until it has been given up" {
+  tab = begin_night(1)
+  hint = css(".hint")
+  wait_until(tab, 20)
+  tab.press("escape")
+  tab.click("Look back")
+  expect tab.is_visible("You haven’t been to the fridge.")
+  expect tab.texts(hint) == ["Pick a minute. If you play on, it’s not “in one go”."]
+  tab.type("Minute", "0")
+  expect tab.texts(hint) == ["Playing from here is a fresh try."]
+  tab.type("Minute", "10")
+  tab.click("Play from here")
+  wait_until(tab, 15)
+  tab.press("escape")
+  tab.click("Look back")
+  expect tab.texts(hint) == ["Pick a minute, or a visit."]
+}

@@ -284,3 +284,24 @@ test "a second tap that just misses is still half of the double tap, but a neigh
 
   expect tab.is_visible(hold_button) and state(tab).has("3 visits")
 }
+
+test "a button that stays put takes both clicks of a double click" {
+  set_time_limit(120s)
+  tab = open_blank_tab()
+  tab.resize(1280, 800)
+  tab.visit("/")
+  tab.click("Begin the evening")
+  wait(1s)
+  for name in ["Mute", "Hurry to midnight"] {
+    point = middle(tab.bounding_box(name))
+    for is_on in ["true", "false"] {
+      press(tab, point, true)
+      wait(150ms)
+      expect tab.attribute(name, "aria-pressed") == is_on
+    }
+  }
+
+  wait_until(tab, 10)
+  wait(4s)
+  expect clock(tab) == "9:20 pm"
+}

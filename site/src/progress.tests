@@ -140,3 +140,19 @@ test "a night that was won before there was a way back has the mark, and keeps i
   expect first_button(tab) == "Night 1: The Kettle, 3 stars"
   expect tab.is_visible("Night 2: The Cuckoo, 2 stars, in one go") and marks(tab) == (0, 1)
 }
+
+test "the last night leads to no other, and once all are won the page opens on the first" {
+  set_time_limit(120s)
+  tab = open_tab("/")
+  stars = `{"kettle":3,"cuckoo":3,"gap":3,"both_ends":3,"old_habits":3}`
+  tab.store(:local, "progress", "\{\"stars\":{stars}}")
+  tab.reload()
+  tab.set_frame_rate(10)
+  tab.click("Begin the evening")
+  play_moves(tab, [:feed(70), :peek(86), :feed(130), :peek(152), :peek(175), :raid(182)])
+  expect tab.count(css(".stars .earned")) == 3 and marks(tab) == (1, 6)
+  expect tab.texts(css(".lettuce b")) == ["6 of 14"]
+  expect tab.texts(css(".note button")) == ["Play it again", "Look back"]
+  tab.reload()
+  expect card_title(tab) == "Night 1: The Kettle" and lit_stars(tab) == 18
+}

@@ -62,3 +62,16 @@ test "only the pig that squealed is blamed, with the sounds that added up" {
   expect tab.texts(css(".note h2 + p"))
     == ["Mabel heard the fridge (18) plus the pipes (25), and squeals over 30."]
 }
+
+test "the baby's gauge and its cot say how it's sleeping" {
+  tab = helpers.begin_night(1)
+  words = css(".snore, .baby b")
+  helpers.play_moves(tab, [:peek(0), :peek(3)])
+  helpers.wait_until(tab, 5)
+  expect tab.texts(words) == ["z z Z", "Stirring"]
+  helpers.play_moves(tab, [:peek(6), :peek(9)])
+  helpers.wait_until(tab, 13)
+  expect tab.texts(words) == ["mmh…", "Restless"]
+  helpers.wait_until(tab, 45)
+  expect tab.texts(words) == ["z z Z", "Fast asleep"]
+}
