@@ -219,10 +219,8 @@ test "a win with no leaf left has two stars, and a screen reader is told which" 
   feeds = List.filled_by(6, i => levels.Move.feed(13 + i * 30))
   helpers.play_moves(tab, feeds + [:peek(169), :peek(175), :raid(182)])
   expect tab.texts(css(".mind b"))[..2] == ["36", "96"] and tab.count(css(".one-go")) == 1
-  expect List.filled_by(
-    3,
-    i => tab.attribute(css(".stars li:nth-of-type({i + 1}) svg"), "aria-label") else "",
-  ) == ["Earned:", "Earned:", "Missed:"]
+  expect List.filled_by(3, i => tab.name_of(css(".stars li:nth-of-type({i + 1}) svg")))
+    == ["Earned:", "Earned:", "Missed:"]
   expect tab.texts(css(".stars li:not(.earned)")) == ["Have a leaf left over"]
 }
 

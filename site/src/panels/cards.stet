@@ -127,9 +127,11 @@ view Stars(earned: List<Star>) {
   <ul class="stars">
     for star in Star.all key star.name {
       <li class.earned={earned.has(star)}>
+        // An icon is hidden from screen readers unless it says otherwise.
         <Icon
           name={icons.star}
           role="img"
+          aria-hidden="false"
           aria-label={if earned.has(star) { "Earned:" } else { "Missed:" }}
         />
         {star.label}
