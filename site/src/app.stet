@@ -30,8 +30,8 @@ view Page() {
     on.keydown={press_key(event)}
     on.keyup={game.let_go(:key(event.key))}
     on.pointerdown={presses.begin(event)}
-    on.pointerup={presses.renew_aim(event)}
-    on.pointercancel={presses.renew_aim(event)}
+    on.pointerup={presses.lift(event)}
+    on.pointercancel={presses.lift(event)}
   >
     <header><h1>"Quietly to the Fridge"</h1><MuteButton/><NightPicker/></header>
     <div class="play">

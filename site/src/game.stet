@@ -53,7 +53,7 @@ pub live is_running = @halt is none and not @attempt.night.is_over()
 
 // A raid that was interrupted goes on when the button is held again.
 pub live is_raid_paused = @halt == :paused and @attempt.night.stage == :raiding
-pub live can_hurry = @is_running and @attempt.night.stage == :evening
+pub live is_evening_running = @is_running and @attempt.night.stage == :evening
 pub live can_grab = @is_running or (@is_raid_paused and not @is_looking_back)
 
 // The ending is left on show for a moment before anything covers it.
@@ -129,7 +129,7 @@ pub fn play_from(minute: EveningMinute) {
 
 // Hurrying only runs the clock faster, so the pigs and the baby still live through every tick.
 pub fn toggle_hurry() {
-  @is_hurrying = @can_hurry and @attempt.night.held is none and not @is_hurrying
+  @is_hurrying = @is_evening_running and @attempt.night.held is none and not @is_hurrying
 }
 
 fn reset_clock(reason: Halt?) {
@@ -182,16 +182,21 @@ task keep_time {
     speed = if @is_hurrying { hurrying_speed } else { 1.0 }
     @part_tick += seconds * speed * F64(ticks_per_second)
     last_frame = frame
-    if @has_settled { presses.expect_card(frame) }
-    if not is_tick_due() { continue }
-    while is_tick_due() {
-      @part_tick -= 1.0
-      tick()
-    }
+    play_due_ticks()
 
-    if @halt == :midnight { presses.expect_card(frame) }
-    keep_or_finish()
+    // These two cards come up by themselves, perhaps under a finger that's on its way down.
+    if @halt == :midnight or @has_settled { presses.expect_card(frame) }
   }
+}
+
+fn play_due_ticks() {
+  if not is_tick_due() { return }
+  while is_tick_due() {
+    @part_tick -= 1.0
+    tick()
+  }
+
+  keep_or_finish()
 }
 
 fn is_tick_due() -> Bool { @part_tick >= 1.0 and @is_running }

@@ -1,5 +1,6 @@
 import test_tabs { BrowserTab, css, open_tab, wait }
-import ./ruler { Control, Ruler }
+import ./aims { Control }
+import ./ruler { Ruler }
 import ./rules/attempt { Attempt }
 import ./rules/kept_night
 import ./rules/levels { Level, Move }

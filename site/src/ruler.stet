@@ -1,9 +1,7 @@
 // Where the controls are in the window. It's behind a port, so that a test that isn't about that
 // can run in the simulated browser, which has no layout.
 import browser
-
-// A button or the slider, and where it was when it was measured.
-pub data Control { name: Text, left: F64, top: F64, right: F64, bottom: F64 }
+import ./aims { Control, Use }
 
 pub port Ruler {
   controls() -> List<Control>
@@ -20,6 +18,12 @@ fn name_of(control: Element) -> Text {
   control.get_attribute("aria-label") else control.text_content
 }
 
+// A control that isn't ordinary says so in its markup.
+fn use_of(control: Element) -> Use {
+  name = control.get_attribute("data-use") else return :ordinary
+  Use.from_name(name) else panic("data-use is always the name of a Use")
+}
+
 pub data WindowRuler {}
 
 pub WindowRuler is Ruler {
@@ -28,6 +32,7 @@ pub WindowRuler is Ruler {
       box = control.get_bounding_client_rect()
       Control {
         name: name_of(control),
+        use: use_of(control),
         left: box.left,
         top: box.top,
         right: box.right,

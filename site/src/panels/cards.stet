@@ -1,5 +1,6 @@
 // The cards that come up while the clock is stopped.
 import icons { Icon }
+import ../aims { rest_ms }
 import ../game
 import ../rules/levels { Star, stars, tip }
 import ../rules/night { Ending }
@@ -58,7 +59,7 @@ view PauseCard() {
 }
 
 // This card interrupts someone who may be tapping a key, and a tap that got past it would use up
-// the raid. So Space never dismisses it, and Enter does only after a second with no tap.
+// the raid. So Space never dismisses it, and Enter does only after the rest that a finger needs.
 view MidnightCard() {
   var enter_taps = 0
   var takes_enter = false
@@ -67,7 +68,7 @@ view MidnightCard() {
     restart on @enter_taps
 
     @takes_enter = false
-    await sleep(1s)
+    await sleep(Duration.from_ms(rest_ms))
     @takes_enter = true
   }
 

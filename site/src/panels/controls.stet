@@ -1,11 +1,10 @@
 // The one button, and the two things that it spends: lettuce and the baby's sleep.
 import icons { Icon }
+import ../aims { Use }
 import ../game
 import ../presses
 import ../rules/night { Night, raid_ticks, toss_ticks }
 import ../rules/time { EveningMinute, midnight }
-
-pub const hold_label = "Hold to open the fridge"
 
 pub view Controls() {
   <div class="controls">
@@ -24,17 +23,21 @@ view LookBackButtons(minute: EveningMinute) {
   </div>
 }
 
+// The empty on.pointermove has Stet follow the pointer beyond the button's edges, so that a mouse
+// that slides off is still holding it, and is heard when it lets go.
 view HoldButton() {
   <button
     id="hold"
     class="hold plain"
     class.held={game.night.held is not none}
-    aria-label={hold_label}
+    aria-label="Hold to open the fridge"
+    data-use={hold_button_use().name}
     aria-disabled={not game.can_grab}
     autofocus={game.can_grab}
     style.--filled="{hold_percent(game.night)}%"
     on.pointerdown={
-      if event.button == 0 and not presses.is_stray(event) { game.grab(:pointer(event.id)) }
+      presses.begin(event)
+      if event.button == 0 and not presses.is_stray() { game.grab(:pointer(event.id)) }
     }
     on.pointermove={}
     on.pointerup={game.let_go(:pointer(event.id))}
@@ -47,6 +50,12 @@ view HoldButton() {
     </strong>
     <small>{hold_caption(game.night)}</small>
   </button>
+}
+
+// After midnight there's only one press left to make.
+fn hold_button_use() -> Use {
+  if game.is_evening_running { return :tapped_in_play }
+  if game.night.tick <= midnight { :tapped_freely } else { :ordinary }
 }
 
 // How far the hold has come toward a toss, or toward the end of the raid.

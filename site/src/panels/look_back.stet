@@ -56,7 +56,7 @@ pub view NightStrip() {
           max={@latest}
           style.--reach="{share(@latest * ticks_per_minute, @end)}%"
           value={@minute}
-          on.touchstart={if presses.was_stray() { event.prevent_default() }}
+          on.touchstart={if presses.is_stray() { event.prevent_default() }}
           on.input={slide_to(value)}
         />
       </div>

@@ -48,7 +48,7 @@ view ClockButtons() {
     aria-label="Hurry to midnight"
     data-tip="Hurry to midnight"
     aria-pressed={game.is_hurrying}
-    disabled={not game.can_hurry}
+    disabled={not game.is_evening_running}
     on.click={game.toggle_hurry()}
   >
     <Icon name={icons.fast_forward}/>
