@@ -2,6 +2,7 @@
 import browser
 import icons { Icon }
 import widgets/tooltips
+import ./clock
 import ./game
 import ./keeper
 import ./panels/advice { Coach, FieldNotes }
@@ -81,7 +82,7 @@ task hear_escape {
 fn press_escape() {
   if game.is_looking_back {
     game.stop_looking()
-  } else if game.halt == :paused and not game.is_raid_paused {
+  } else if clock.halt == :paused and not clock.is_raid_paused {
     game.carry_on()
   } else {
     game.pause()

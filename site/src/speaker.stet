@@ -1,10 +1,12 @@
 // Every sound is made here from a few sliding tones. The game can be played without any of them.
 import storage
 import ./rules/diary { Event }
-import ./rules/night { Ending }
+import ./rules/night { Ending, Night }
 import ./rules/pig { Character }
 import ./rules/sound { Sound }
 import ./synth { Synth, Tone }
+
+const ticks_between_wheeks = 7
 
 live mute_setting = storage.slot("muted", false)
 pub live is_muted = @mute_setting.value
@@ -52,8 +54,30 @@ fn munch(character: Character) {
   }
 }
 
+pub fn play_squeals(night: Night) {
+  for pig in night.pigs {
+    if pig.is_squealing() { wheek(pig.character) }
+  }
+}
+
+// This follows each tick. A squeal is voiced as it begins, since it may be over, or the night may,
+// before the next round.
+pub fn keep_squealing(before: Night, after: Night) {
+  if has_new_squealer(before, after) or after.tick % ticks_between_wheeks == 0 {
+    play_squeals(after)
+  }
+}
+
+fn has_new_squealer(before: Night, after: Night) -> Bool {
+  for i, pig in after.pigs {
+    if pig.is_squealing() and not before.pigs[i].is_squealing() { return true }
+  }
+
+  false
+}
+
 // Each pig has its own pitch, and comes in a little after its neighbor.
-pub fn wheek(character: Character) {
+fn wheek(character: Character) {
   pitch = [900, 1100, 1300, 720][Int(character)]
   tone(pitch, pitch * 2, 0.24, delay: F64(Int(character)) * 0.06, volume: 0.035, is_harsh: true)
 }

@@ -1,12 +1,14 @@
 // The words that explain the game.
+import ../clock
 import ../game
+import ../present
 import ../rules/coach { advise }
 
 // The first night is talked through. After that, the player is on their own.
 pub view Coach() {
-  live advice = if game.is_running and not game.is_hurrying { advise(game.night) } else { none }
+  live advice = if clock.is_running and not clock.is_hurrying { advise(game.night) } else { none }
 
-  if game.level == :kettle {
+  if present.level == :kettle {
     <p class="coach" class.urgent={@advice is some(:feed | :let_go | :peek | :raid)} role="status">
       if @advice is some(advice) { {advice.text} }
     </p>

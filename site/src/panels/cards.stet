@@ -1,7 +1,9 @@
 // The cards that come up while the clock is stopped.
 import icons { Icon }
 import ../aims { rest_ms }
+import ../clock
 import ../game
+import ../present
 import ../rules/levels { Star, stars, tip }
 import ../rules/night { Ending }
 import ../rules/story
@@ -10,9 +12,9 @@ import ../rules/time { midnight_minute }
 pub view Cards() {
   if game.night.stage is :over(ending) {
     if game.is_settled { <EndingCard ending={ending}/> }
-  } else if game.halt is some(halt) {
+  } else if clock.halt is some(halt) {
     match halt {
-      :briefing => <BriefingCard key={game.level.name}/>
+      :briefing => <BriefingCard key={present.level.name}/>
       :paused => <PauseCard/>
       :midnight => <MidnightCard/>
     }
@@ -34,8 +36,8 @@ view LookBackButton() {
 }
 
 view BriefingCard() {
-  <Card title="Night {game.level.number()}: {game.level.title}">
-    <p>{game.level.briefing()}</p>
+  <Card title="Night {present.level.number()}: {present.level.title}">
+    <p>{present.level.briefing()}</p>
     <footer>
       <button class="go" autofocus on.click={game.carry_on()}>"Begin the evening"</button>
     </footer>
@@ -44,7 +46,7 @@ view BriefingCard() {
 
 view PauseCard() {
   <Card title="Paused">
-    if game.is_raid_paused {
+    if clock.is_raid_paused {
       <p>"You’re frozen with one arm in the fridge. Hold the button again to carry on."</p>
       <footer><LookBackButton/></footer>
     } else {
@@ -52,7 +54,7 @@ view PauseCard() {
       <footer>
         <button class="go" autofocus on.click={game.carry_on()}>"Carry on"</button>
         <LookBackButton/>
-        <button on.click={game.choose(game.level)}>"Start over"</button>
+        <button on.click={game.choose(present.level)}>"Start over"</button>
       </footer>
     }
   </Card>
@@ -95,23 +97,23 @@ view MidnightCard() {
 }
 
 view EndingCard(ending: Ending) {
-  live next = if ending == :snack { game.level.next() } else { none }
-  live lost_from = if ending == :snack { none } else { game.attempt.at_midnight() }
+  live next = if ending == :snack { present.level.next() } else { none }
+  live lost_from = if ending == :snack { none } else { present.attempt.at_midnight() }
 
   <Card title={story.headline(ending)}>
     <p>{story.account(game.night, ending)}</p>
     if ending == :snack { <Stars earned={stars(game.night)}/> }
-    if ending == :snack and not game.attempt.has_gone_back {
+    if ending == :snack and not present.attempt.has_gone_back {
       <p class="one-go"><Icon name={icons.zap}/>"In one go"</p>
     }
     if @lost_from is some(night) { <p class="hindsight">{story.post_mortem(night)}</p> }
-    if ending is :squealed | :baby_woke { <p class="tip"><b>"Tip: "</b> {tip(game.level)}</p> }
+    if ending is :squealed | :baby_woke { <p class="tip"><b>"Tip: "</b> {tip(present.level)}</p> }
     <footer>
       if @next is some(level) {
         <button class="go" autofocus on.click={game.choose(level)}>"Next night"</button>
-        <button on.click={game.choose(game.level)}>"Play it again"</button>
+        <button on.click={game.choose(present.level)}>"Play it again"</button>
       } else {
-        <button class="go" autofocus on.click={game.choose(game.level)}>
+        <button class="go" autofocus on.click={game.choose(present.level)}>
           if ending == :snack { "Play it again" } else { "Try again" }
         </button>
       }

@@ -1,6 +1,7 @@
 // The one button, and the two things that it spends: lettuce and the baby's sleep.
 import icons { Icon }
 import ../aims { Use }
+import ../clock
 import ../game
 import ../presses
 import ../rules/night { Night, raid_ticks, toss_ticks }
@@ -54,7 +55,7 @@ view HoldButton() {
 
 // After midnight there's only one press left to make.
 fn hold_button_use() -> Use {
-  if game.is_evening_running { return :tapped_in_play }
+  if clock.is_evening_running { return :tapped_in_play }
   if game.night.tick <= midnight { :tapped_freely } else { :ordinary }
 }
 

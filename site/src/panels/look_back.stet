@@ -1,6 +1,7 @@
 // The night so far, on which to pick a minute or a visit.
 import icons { Icon }
 import ../game
+import ../present
 import ../presses
 import ../progress
 import ../rules/story
@@ -13,10 +14,10 @@ import ./timeline { SoundKey }
 const ticks_per_notch = 10 * ticks_per_minute
 
 pub view NightStrip() {
-  live present = game.attempt.night.tick
-  live latest = latest_minute(@present)
+  live last_tick = present.attempt.night.tick
+  live latest = latest_minute(@last_tick)
   live minute = game.picked else @latest
-  live end = (@present / ticks_per_notch + 1) * ticks_per_notch
+  live end = (@last_tick / ticks_per_notch + 1) * ticks_per_notch
 
   task show_last_visit { follow(@minute) }
 
@@ -71,7 +72,7 @@ fn hint(minute: EveningMinute) -> Text {
   if game.night.tick != tick { return "The fridge was open at {clock_face(tick)}." }
   if game.night.is_over() { return "The baby has just woken. Pick an earlier minute." }
   if minute == 0 { return "Playing from here is a fresh try." }
-  if game.attempt.has_gone_back or progress.has_mark(game.level) {
+  if present.attempt.has_gone_back or progress.has_mark(present.level) {
     return "Pick a minute, or a visit."
   }
 
@@ -80,7 +81,7 @@ fn hint(minute: EveningMinute) -> Text {
 
 // Neighbors go on alternate rows, so that one never hides the next.
 view Noises(end: Int) {
-  live noises = game.attempt.diary.filter_map(entry => match entry.event {
+  live noises = present.attempt.diary.filter_map(entry => match entry.event {
     :noise(sound) if sound != :fridge => (entry.tick, sound)
     else => none
   })
@@ -102,7 +103,7 @@ view Noises(end: Int) {
 // These are shortcuts for a pointer. The keyboard and a screen reader have the list of visits.
 view VisitMarkers(end: Int) {
   <div aria-hidden="true">
-    for i, visit in visits_in(game.attempt.diary) key i {
+    for i, visit in visits_in(present.attempt.diary) key i {
       <button
         class="plain visit-marker kind-{visit.kind().name}"
         tabindex="-1"
@@ -121,9 +122,9 @@ view VisitMarkers(end: Int) {
 }
 
 pub view Visits() {
-  live all = visits_in(game.attempt.diary)
+  live all = visits_in(present.attempt.diary)
   live is_sinking_in =
-    not game.attempt.night.is_over() and game.attempt.night.pigs.any(pig => pig.is_hearing(:fridge))
+    not present.is_over and present.attempt.night.pigs.any(pig => pig.is_hearing(:fridge))
 
   if @all.is_empty() {
     <p class="no-visits">"You haven’t been to the fridge."</p>
@@ -169,7 +170,7 @@ fn slide_to(minute: EveningMinute) {
 
 // Scrolls the list to the visit that comes next, or else to the last one.
 fn follow(minute: EveningMinute) {
-  all = visits_in(game.attempt.diary)
+  all = visits_in(present.attempt.diary)
   if all.is_empty() { return }
   next = all.find_where(visit => visit.tick >= minute * ticks_per_minute) else (all.size - 1)
   Window.scroll_into_view("visit-{next}")

@@ -1,6 +1,7 @@
 // A button for each night, with its best result.
 import icons { Icon }
 import ../game
+import ../present
 import ../progress
 import ../rules/levels { Level, Star }
 
@@ -12,7 +13,7 @@ pub view NightPicker() {
       <button
         class="plain"
         aria-label="Night {level.number()}: {level.title}, {best.with_noun("star", "stars")}{mark}"
-        aria-current={if level == game.level { "step" } else { "false" }}
+        aria-current={if level == present.level { "step" } else { "false" }}
         data-tip="{level.title}{mark}"
         on.click={game.choose(level)}
       >

@@ -1,5 +1,6 @@
 // The hour's noises laid along a strip, with a hand that sweeps across it.
 import icons { Icon }
+import ../clock
 import ../game
 import ../rules/night { Night, raid_ticks }
 import ../rules/schedule { Noise }
@@ -38,7 +39,7 @@ view ClockButtons() {
     aria-label="Pause"
     data-tip="Pause"
     data-tip-keys="Esc"
-    disabled={not game.is_running}
+    disabled={not clock.is_running}
     on.click={game.pause()}
   >
     <Icon name={icons.pause}/>
@@ -47,9 +48,9 @@ view ClockButtons() {
     class="icon ghost"
     aria-label="Hurry to midnight"
     data-tip="Hurry to midnight"
-    aria-pressed={game.is_hurrying}
-    disabled={not game.is_evening_running}
-    on.click={game.toggle_hurry()}
+    aria-pressed={clock.is_hurrying}
+    disabled={not clock.is_evening_running}
+    on.click={clock.toggle_hurry()}
   >
     <Icon name={icons.fast_forward}/>
   </button>
