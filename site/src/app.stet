@@ -16,6 +16,7 @@ import ./presses
 import ./progress
 import ./ruler { Ruler, WindowRuler }
 import ./scene/house { House }
+import ./shown
 import ./speaker
 import ./synth { Synth, WebAudio }
 
@@ -27,7 +28,7 @@ claim before progress.award { keeper.throw_away called }
 view Page() {
   <main
     class="dark"
-    class.looking-back={game.is_looking_back}
+    class.looking-back={shown.is_looking_back}
     on.keydown={press_key(event)}
     on.keyup={game.let_go(:key(event.key))}
     on.pointerdown={presses.begin(event)}
@@ -37,12 +38,12 @@ view Page() {
     <header><h1>"Quietly to the Fridge"</h1><MuteButton/><NightPicker/></header>
     <div class="play">
       <div class="stage"><House/></div>
-      if game.is_looking_back { <NightStrip/> } else { <Timeline/> }
+      if shown.is_looking_back { <NightStrip/> } else { <Timeline/> }
       <div class="cards">
-        if not game.is_looking_back { <Cards/> }
+        if not shown.is_looking_back { <Cards/> }
       </div>
       <Controls/>
-      if game.is_looking_back { <Visits/> } else { <Coach/> }
+      if shown.is_looking_back { <Visits/> } else { <Coach/> }
     </div>
     <aside><Minds/><FieldNotes/></aside>
     <tooltips.Tooltips/>
@@ -80,8 +81,8 @@ task hear_escape {
 
 // A paused raid can only go on with the button held.
 fn press_escape() {
-  if game.is_looking_back {
-    game.stop_looking()
+  if shown.is_looking_back {
+    shown.stop_looking()
   } else if clock.halt == :paused and not clock.is_raid_paused {
     game.carry_on()
   } else {

@@ -4,25 +4,14 @@ import ./grips { Grip }
 import ./keeper
 import ./present
 import ./progress
-import ./rules/diary { Event }
 import ./rules/levels { Level }
-import ./rules/time { EveningMinute, latest_minute }
+import ./rules/time { EveningMinute }
+import ./shown
 import ./speaker
 import ./synth { Synth }
 
-// The minute that's picked, while the player is looking back.
-pub var picked: EveningMinute? = none
-
-// The page draws the picked minute in place of the present, which is left as it is.
-live shown = if @picked is some(minute) { present.attempt.back_at(minute) } else { present.attempt }
-pub live night = @shown.night
-pub live diary = @shown.diary
-pub live is_looking_back = @picked is not none
-pub live is_settled = clock.has_ending_played_out and not @is_looking_back
-pub live now = if @is_looking_back { F64(@night.tick) } else { clock.now }
-
 // A raid that was interrupted goes on when the button is held again.
-pub live can_grab = clock.is_running or (clock.is_raid_paused and not @is_looking_back)
+pub live can_grab = clock.is_running or (clock.is_raid_paused and not shown.is_looking_back)
 
 // The rules count the ticks that the door is open, and these tie that to the player's hand.
 tested claim if clock.is_running { present.is_door_open == (grips.count > 0) }
@@ -35,7 +24,7 @@ tested claim if clock.halt is not none {
 tested claim if clock.is_hurrying { present.stage == :evening and not present.is_door_open }
 
 // Nothing moves behind the player's back while they're looking.
-tested claim if @is_looking_back { not clock.is_running and not @can_grab }
+tested claim if shown.is_looking_back { not clock.is_running and not @can_grab }
 
 // What a crash has undone is known only a moment after the page opens, and by then the player may
 // have gone on to something else.
@@ -55,7 +44,7 @@ pub fn choose(level: Level) {
 }
 
 fn brief(level: Level) {
-  @picked = none
+  shown.stop_looking()
   present.start(level)
   clock.reset(:briefing)
 }
@@ -80,15 +69,9 @@ task pause_when_away {
   }
 }
 
-pub fn look_back() { pick(latest_minute(present.attempt.night.tick)) }
-
-pub fn pick(minute: EveningMinute) { @picked = minute }
-
-pub fn stop_looking() { @picked = none }
-
 pub fn play_from(minute: EveningMinute) {
   Synth.switch_on()
-  @picked = none
+  shown.stop_looking()
   present.go_back(minute)
   is_midnight = present.stage == :lurking
   clock.reset(if is_midnight { :midnight } else { none })
@@ -118,15 +101,4 @@ pub fn let_go(grip: Grip) {
 pub fn lose_grip(grip: Grip) {
   is_last = grips.has(grip) and grips.count == 1
   if present.stage == :raiding and is_last { pause() } else { let_go(grip) }
-}
-
-// How many ticks ago this last happened, if it has.
-pub fn age_of(event: Event) -> F64? {
-  entry = try @diary.last_where(entry => entry.event == event)
-  @now - F64(entry.tick)
-}
-
-pub fn is_recent(event: Event, ticks: Int) -> Bool {
-  age = age_of(event) else return false
-  age < F64(ticks)
 }

@@ -3,10 +3,11 @@ import ../clock
 import ../game
 import ../present
 import ../rules/coach { advise }
+import ../shown
 
 // The first night is talked through. After that, the player is on their own.
 pub view Coach() {
-  live advice = if clock.is_running and not clock.is_hurrying { advise(game.night) } else { none }
+  live advice = if clock.is_running and not clock.is_hurrying { advise(shown.night) } else { none }
 
   if present.level == :kettle {
     <p class="coach" class.urgent={@advice is some(:feed | :let_go | :peek | :raid)} role="status">

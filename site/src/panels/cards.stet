@@ -8,10 +8,11 @@ import ../rules/levels { Star, stars, tip }
 import ../rules/night { Ending }
 import ../rules/story
 import ../rules/time { midnight_minute }
+import ../shown
 
 pub view Cards() {
-  if game.night.stage is :over(ending) {
-    if game.is_settled { <EndingCard ending={ending}/> }
+  if shown.night.stage is :over(ending) {
+    if shown.has_ending_card { <EndingCard ending={ending}/> }
   } else if clock.halt is some(halt) {
     match halt {
       :briefing => <BriefingCard key={present.level.name}/>
@@ -30,7 +31,7 @@ view Card(title: Str, children: view()) {
 
 // In a paused raid, Space would otherwise take hold of the door, and lose the raid as it came up.
 view LookBackButton() {
-  <button on.keydown.space={event.stop_propagation()} on.click={game.look_back()}>
+  <button on.keydown.space={event.stop_propagation()} on.click={shown.look_back()}>
     "Look back"
   </button>
 }
@@ -101,8 +102,8 @@ view EndingCard(ending: Ending) {
   live lost_from = if ending == :snack { none } else { present.attempt.at_midnight() }
 
   <Card title={story.headline(ending)}>
-    <p>{story.account(game.night, ending)}</p>
-    if ending == :snack { <Stars earned={stars(game.night)}/> }
+    <p>{story.account(shown.night, ending)}</p>
+    if ending == :snack { <Stars earned={stars(shown.night)}/> }
     if ending == :snack and not present.attempt.has_gone_back {
       <p class="one-go"><Icon name={icons.zap}/>"In one go"</p>
     }

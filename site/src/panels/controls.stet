@@ -6,21 +6,22 @@ import ../game
 import ../presses
 import ../rules/night { Night, raid_ticks, toss_ticks }
 import ../rules/time { EveningMinute, midnight }
+import ../shown
 
 pub view Controls() {
   <div class="controls">
-    <Lettuce left={game.night.leaves_left} bought={game.night.leaves_bought}/>
-    if game.picked is some(minute) { <LookBackButtons minute={minute}/> } else { <HoldButton/> }
-    <BabyMeter unrest={game.night.baby.unrest()}/>
+    <Lettuce left={shown.night.leaves_left} bought={shown.night.leaves_bought}/>
+    if shown.picked is some(minute) { <LookBackButtons minute={minute}/> } else { <HoldButton/> }
+    <BabyMeter unrest={shown.night.baby.unrest()}/>
   </div>
 }
 
 view LookBackButtons(minute: EveningMinute) {
   <div class="choices">
-    <button class="go" disabled={game.night.is_over()} on.click={game.play_from(minute)}>
+    <button class="go" disabled={shown.night.is_over()} on.click={game.play_from(minute)}>
       "Play from here"
     </button>
-    <button on.click={game.stop_looking()}>"Never mind"</button>
+    <button on.click={shown.stop_looking()}>"Never mind"</button>
   </div>
 }
 
@@ -30,12 +31,12 @@ view HoldButton() {
   <button
     id="hold"
     class="hold plain"
-    class.held={game.night.held is not none}
+    class.held={shown.night.held is not none}
     aria-label="Hold to open the fridge"
     data-use={hold_button_use().name}
     aria-disabled={not game.can_grab}
     autofocus={game.can_grab}
-    style.--filled="{hold_percent(game.night)}%"
+    style.--filled="{hold_percent(shown.night)}%"
     on.pointerdown={
       presses.begin(event)
       if event.button == 0 and not presses.is_stray() { game.grab(:pointer(event.id)) }
@@ -47,16 +48,16 @@ view HoldButton() {
     on.contextmenu.prevent={}
   >
     <strong>
-      if game.night.tick < midnight { "Open the fridge" } else { "Raid the fridge" }
+      if shown.night.tick < midnight { "Open the fridge" } else { "Raid the fridge" }
     </strong>
-    <small>{hold_caption(game.night)}</small>
+    <small>{hold_caption(shown.night)}</small>
   </button>
 }
 
 // After midnight there's only one press left to make.
 fn hold_button_use() -> Use {
   if clock.is_evening_running { return :tapped_in_play }
-  if game.night.tick <= midnight { :tapped_freely } else { :ordinary }
+  if shown.night.tick <= midnight { :tapped_freely } else { :ordinary }
 }
 
 // How far the hold has come toward a toss, or toward the end of the raid.

@@ -4,10 +4,11 @@ import ../rules/diary { history }
 import ../rules/pig { Pig }
 import ../rules/sound { Sound }
 import ../rules/time { clock_face, ticks_per_hour }
+import ../shown
 
 pub view Curves(pig: Pig, sounds: List<Sound>) {
   // The graph ends with the hour of the last lesson, since the rest of it would be flat.
-  live last_lesson = game.diary.last_where(entry => entry.event is :lesson(_))?.tick else 0
+  live last_lesson = shown.diary.last_where(entry => entry.event is :lesson(_))?.tick else 0
   live end = (@last_lesson / ticks_per_hour + 1) * ticks_per_hour
 
   <figure class="curves">
@@ -22,7 +23,7 @@ pub view Curves(pig: Pig, sounds: List<Sound>) {
         if not pig.character.can_hear(sound) { continue }
         <path
           class="curve sound-{sound.name}"
-          d={staircase(history(game.diary, pig, sound), @end)}
+          d={staircase(history(shown.diary, pig, sound), @end)}
         />
       }
     </svg>

@@ -7,6 +7,7 @@ import ../progress
 import ../rules/story
 import ../rules/time { EveningMinute, clock_face, latest_minute, ticks_per_hour, ticks_per_minute }
 import ../rules/visits { Kind, Visit, visits_in }
+import ../shown
 import ../sound_icon { SoundIcon }
 import ./timeline { SoundKey }
 
@@ -16,13 +17,13 @@ const ticks_per_notch = 10 * ticks_per_minute
 pub view NightStrip() {
   live last_tick = present.attempt.night.tick
   live latest = latest_minute(@last_tick)
-  live minute = game.picked else @latest
+  live minute = shown.picked else @latest
   live end = (@last_tick / ticks_per_notch + 1) * ticks_per_notch
 
   task show_last_visit { follow(@minute) }
 
   <section class="look-back" aria-label="Looking back">
-    <p class="clock">{clock_face(game.night.tick)}</p>
+    <p class="clock">{clock_face(shown.night.tick)}</p>
     <p class="hint" role="status">{hint(@minute)}</p>
     <button
       class="icon"
@@ -47,7 +48,7 @@ pub view NightStrip() {
         }
         <Noises end={@end}/>
         <VisitMarkers end={@end}/>
-        <div class="later" style.left="{share(game.night.tick, @end)}%"></div>
+        <div class="later" style.left="{share(shown.night.tick, @end)}%"></div>
         <input
           type="range"
           aria-label="Minute"
@@ -69,8 +70,8 @@ pub view NightStrip() {
 // The slider stays on a minute when the fridge was open, or the arrow keys could never get past it.
 fn hint(minute: EveningMinute) -> Text {
   tick = minute * ticks_per_minute
-  if game.night.tick != tick { return "The fridge was open at {clock_face(tick)}." }
-  if game.night.is_over() { return "The baby has just woken. Pick an earlier minute." }
+  if shown.night.tick != tick { return "The fridge was open at {clock_face(tick)}." }
+  if shown.night.is_over() { return "The baby has just woken. Pick an earlier minute." }
   if minute == 0 { return "Playing from here is a fresh try." }
   if present.attempt.has_gone_back or progress.has_mark(present.level) {
     return "Pick a minute, or a visit."
@@ -110,7 +111,7 @@ view VisitMarkers(end: Int) {
         aria-label="Visit at {clock_face(visit.tick)}"
         style.left="{share(visit.tick, end)}%"
         on.click={
-          game.pick(visit.run_up())
+          shown.pick(visit.run_up())
           Window.scroll_into_view("visit-{i}")
           Window.focus("visit-{i}")
         }
@@ -146,8 +147,8 @@ pub view Visits() {
 view VisitCard(visit: Visit, is_sinking_in: Bool, ...button) {
   <button
     class="plain visit kind-{visit.kind().name}"
-    class.picked={game.picked == visit.run_up()}
-    on.click={game.pick(visit.run_up())}
+    class.picked={shown.picked == visit.run_up()}
+    on.click={shown.pick(visit.run_up())}
     ...
   >
     <b>
@@ -164,7 +165,7 @@ view VisitCard(visit: Visit, is_sinking_in: Bool, ...button) {
 }
 
 fn slide_to(minute: EveningMinute) {
-  game.pick(minute)
+  shown.pick(minute)
   follow(minute)
 }
 

@@ -4,13 +4,14 @@ import ../game
 import ../rules/pig { Pig }
 import ../rules/sound { Sound }
 import ../scene/creatures { GuineaPig, mood_of }
+import ../shown
 import ../sound_icon { SoundIcon }
 import ./curves { Curves }
 
 pub view Minds() {
   <div class="minds">
-    for pig in game.night.pigs key pig.character.name {
-      <Mind pig={pig} sounds={game.night.sounds()}/>
+    for pig in shown.night.pigs key pig.character.name {
+      <Mind pig={pig} sounds={shown.night.sounds()}/>
     }
   </div>
 }
@@ -41,8 +42,8 @@ view Mind(pig: Pig, sounds: List<Sound>) {
         if pig.is_fooled() { "Fooled" } else { "Onto you" }
       </span>
     </div>
-    if game.is_settled { <Curves pig={pig} sounds={sounds}/> }
-    <div class="chart" class.as-legend={game.is_settled} style.--threshold="{@threshold}%">
+    if shown.has_ending_card { <Curves pig={pig} sounds={sounds}/> }
+    <div class="chart" class.as-legend={shown.has_ending_card} style.--threshold="{@threshold}%">
       for sound in sounds key sound.name { <Belief pig={pig} sound={sound}/> }
       <Combined pig={pig}/>
     </div>

@@ -5,19 +5,20 @@ import ../game
 import ../rules/night { Night, raid_ticks }
 import ../rules/schedule { Noise }
 import ../rules/time { clock_face, ticks_per_hour }
+import ../shown
 import ../sound_icon { SoundIcon }
 
 pub view Timeline() {
   <div class="timeline">
-    <p class="clock">{clock_face(game.night.tick)}</p>
+    <p class="clock">{clock_face(shown.night.tick)}</p>
     <div class="strip">
       <ol aria-label="Every hour’s noises">
-        for noise in game.night.schedule key "{noise.sound.name}{noise.minute}" {
-          <Marker noise={noise} is_due={noise.is_in_hour_of(game.night.tick)}/>
+        for noise in shown.night.schedule key "{noise.sound.name}{noise.minute}" {
+          <Marker noise={noise} is_due={noise.is_in_hour_of(shown.night.tick)}/>
         }
       </ol>
-      if raid_start(game.night) is some(start) { <RaidSpan start={start % ticks_per_hour}/> }
-      <div class="hand" style.left="{share_of_hour(game.night.tick % ticks_per_hour)}%"></div>
+      if raid_start(shown.night) is some(start) { <RaidSpan start={start % ticks_per_hour}/> }
+      <div class="hand" style.left="{share_of_hour(shown.night.tick % ticks_per_hour)}%"></div>
     </div>
     <ClockButtons/>
     <SoundKey/>
@@ -27,7 +28,7 @@ pub view Timeline() {
 // On a crowded night, neither the markers nor the pigs' cards have room for the sounds' names.
 pub view SoundKey() {
   <ul class="key" aria-label="Tonight’s sounds">
-    for sound in game.night.sounds() key sound.name {
+    for sound in shown.night.sounds() key sound.name {
       <li class="sound-{sound.name}"><SoundIcon sound={sound}/>{sound.label}</li>
     }
   </ul>

@@ -2,6 +2,7 @@
 import ../game
 import ../rules/sound { Sound }
 import ../rules/time { ticks_per_hour }
+import ../shown
 
 const ring_count = 3
 const ticks_between_rings = 3.0
@@ -13,7 +14,7 @@ pub view Ripples() {
   <clipPath id="indoors"><rect x="22" y="106" width="1056" height="434"/></clipPath>
   <g clip-path="url(#indoors)">
     for sound in Sound.all {
-      age = game.age_of(:noise(sound)) else continue
+      age = shown.age_of(:noise(sound)) else continue
       if age < F64(sound.linger) { <Ripple sound={sound} age={age}/> }
     }
   </g>
@@ -34,7 +35,7 @@ fn ease_out(progress: F64) -> F64 {
   1.0 - left * left * left
 }
 
-fn is_sounding(sound: Sound) -> Bool { game.is_recent(:noise(sound), 36) }
+fn is_sounding(sound: Sound) -> Bool { shown.is_recent(:noise(sound), 36) }
 
 pub view NoiseMakers() {
   <g class.sounding={is_sounding(:kettle)}><Kettle/></g>
@@ -123,7 +124,7 @@ view CuckooClock() {
 }
 
 // How far a hand has turned since nine o'clock, if it goes round once in this many hours.
-fn hand_degrees(hours: Int) -> Int { game.night.tick * 360 / (hours * ticks_per_hour) }
+fn hand_degrees(hours: Int) -> Int { shown.night.tick * 360 / (hours * ticks_per_hour) }
 
 view Pipes() {
   <g class="rattles">

@@ -3,6 +3,7 @@ import ../game
 import ../rules/diary { Lesson }
 import ../rules/pig { Character, Pig }
 import ../rules/sound { Sound }
+import ../shown
 import ../sound_icon { SoundIcon }
 import ./creatures { GuineaPig, mood_of }
 
@@ -12,8 +13,8 @@ const lesson_ticks = 36.0
 
 pub view Resident(pig: Pig) {
   live place = pig.character.place()
-  live is_fed = game.is_recent(:leaf(pig.character), munching_ticks)
-  live is_catching = game.is_recent(:leaf(pig.character), flight_ticks)
+  live is_fed = shown.is_recent(:leaf(pig.character), munching_ticks)
+  live is_catching = shown.is_recent(:leaf(pig.character), flight_ticks)
 
   <g class="resident" transform="translate({@place.x} {@place.y})">
     <GuineaPig character={pig.character} mood={mood_of(pig, @is_fed and not @is_catching)}/>
@@ -42,7 +43,7 @@ view Ears(pig: Pig) {
 }
 
 view FlyingLeaf(character: Character) {
-  live flown = (game.age_of(:leaf(character)) else 0.0) / F64(flight_ticks)
+  live flown = (shown.age_of(:leaf(character)) else 0.0) / F64(flight_ticks)
   live x = F64(Sound.fridge.x - character.x) * (1.0 - @flown) - 50.0 * @flown
   live y = -60.0 + 75.0 * @flown - 320.0 * @flown * (1.0 - @flown)
 
@@ -69,9 +70,9 @@ view Lessons(character: Character) {
 
 // Each lesson that's still worth showing, and its age in ticks.
 fn recent_lessons(character: Character) -> List<(Lesson, F64)> {
-  game.diary.filter_map(entry => {
+  shown.diary.filter_map(entry => {
     :lesson(lesson) = entry.event else return none
-    age = game.now - F64(entry.tick)
+    age = shown.now - F64(entry.tick)
     if lesson.character == character and age < lesson_ticks { (lesson, age) } else { none }
   })
 }
