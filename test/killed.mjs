@@ -1,5 +1,5 @@
 #!/usr/bin/env node
-// Chromium writes a page's texts to disk five seconds after the first save, and then only once a
+// Chromium writes localStorage to disk five seconds after the first save, and then only once a
 // minute. So each of these plays for longer than that, ends the night, and kills the browser.
 import { test } from "node:test"
 import { sleep, withProfile } from "./lib/chromium.mjs"

@@ -14,6 +14,7 @@ import ./panels/nights { NightPicker }
 import ./panels/timeline { Timeline }
 import ./presses
 import ./progress
+import ./recovery
 import ./ruler { Ruler, WindowRuler }
 import ./scene/house { House }
 import ./shown
@@ -24,6 +25,8 @@ with Synth = WebAudio {}, Ruler = WindowRuler {}
 
 // The kept night never takes up room that a win's stars might need.
 claim before progress.award { keeper.throw_away called }
+
+task recover { await recovery.recover_from_crash() }
 
 view Page() {
   <main

@@ -3,7 +3,6 @@ import ./clock
 import ./grips { Grip }
 import ./keeper
 import ./present
-import ./progress
 import ./rules/levels { Level }
 import ./rules/time { EveningMinute }
 import ./shown
@@ -26,24 +25,13 @@ tested claim if clock.is_hurrying { present.stage == :evening and not present.is
 // Nothing moves behind the player's back while they're looking.
 tested claim if shown.is_looking_back { not clock.is_running and not @can_grab }
 
-// What a crash has undone is known only a moment after the page opens, and by then the player may
-// have gone on to something else.
-task recover_from_crash {
-  opened_on = (present.level, clock.halt, present.attempt.steps.size)
-  is_night_gone = await keeper.recover()
-  await progress.recover()
-  if opened_on == (present.level, clock.halt, present.attempt.steps.size)
-      and (is_night_gone or present.found is none) {
-    brief(progress.first_unwon())
-  }
-}
-
 pub fn choose(level: Level) {
   brief(level)
   keeper.throw_away()
 }
 
-fn brief(level: Level) {
+// Unlike choosing a night, this leaves the kept one alone.
+pub fn brief(level: Level) {
   shown.stop_looking()
   present.start(level)
   clock.reset(:briefing)

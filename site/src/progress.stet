@@ -1,11 +1,10 @@
-// The stars and the "in one go" marks that have been earned, which the browser keeps between
-// visits.
-import browser
+// The stars and the "in one go" marks that have been earned, which the browser keeps in
+// localStorage.
 import json { Json }
 import storage
-import ./rules/levels { Level }
-
-type StarCount = Int where 0 <= it <= 3
+import ./backups { Win }
+import ./rules/levels { Level, StarCount }
+import ./stores { progress_key }
 
 // The best result of each night, by the night's name.
 data Progress {
@@ -36,14 +35,7 @@ fn Progress.add_win(edit self, night: Str, stars: StarCount, is_one_go: Bool) {
   @stars[night] = max(stars, @best(night))
 }
 
-// A browser that's killed can lose a minute of saved texts, but no file. So each win is filed too.
-data Win { level: Level, stars: StarCount, is_one_go: Bool }
-
-Win is Json { is_saved = true }
-
-const wins_folder = "wins/"
-
-live saved = storage.slot("progress", Progress {})
+live saved = storage.slot(progress_key, Progress {})
 
 pub fn best_stars(level: Level) -> Int { @saved.value.best(level.name) }
 
@@ -56,26 +48,14 @@ pub fn first_unwon() -> Level {
 pub fn award(level: Level, stars: StarCount, is_one_go: Bool) {
   if stars > 0 {
     @saved.change(it => it.add_win(level.name, stars, is_one_go))
-    file_away(Win { level, stars, is_one_go })
+    backups.save_win(Win { level, stars, is_one_go })
   }
 }
 
-// Each result has a file of its own, so that none is ever written over by a worse one.
-action file_away(win: Win) {
-  overlap if running
-
-  name = "{win.level.name}-{win.stars}-{win.is_one_go}"
-  _ = await Storage.set_file("{wins_folder}{name}", File([json.encode(win)], name))
-}
-
-// Puts back any win that a crash has taken.
-pub fn recover() {
-  files = await Storage.files(wins_folder) else return
-  for _, (_, file) in files {
-    text = await Files.read_text(file) else continue
-    Win { level, stars, is_one_go } = json.try_decode<Win>(text) else continue
-    if stars > best_stars(level) or (stars > 0 and is_one_go and not has_mark(level)) {
-      @saved.change(it => it.add_win(level.name, stars, is_one_go))
-    }
+// Puts back a win from the backups, if a crash has taken it.
+pub fn restore(win: Win) {
+  Win { level, stars, is_one_go } = win
+  if stars > best_stars(level) or (stars > 0 and is_one_go and not has_mark(level)) {
+    @saved.change(it => it.add_win(level.name, stars, is_one_go))
   }
 }

@@ -4,11 +4,12 @@ import ./rules/diary { Event }
 import ./rules/night { Ending, Night }
 import ./rules/pig { Character }
 import ./rules/sound { Sound }
+import ./stores { muted_key }
 import ./synth { Synth, Tone }
 
 const ticks_between_wheeks = 7
 
-live mute_setting = storage.slot("muted", false)
+live mute_setting = storage.slot(muted_key, false)
 pub live is_muted = @mute_setting.value
 
 pub fn toggle_mute() { @mute_setting.set(not @is_muted) }

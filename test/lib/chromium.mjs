@@ -134,7 +134,7 @@ class Browser {
     return Array.from({ length: bytes.length / 4 }, (_, i) => [bytes[4 * i], bytes[4 * i + 1], bytes[4 * i + 2]])
   }
 
-  // Opens the page, after putting these texts in its storage.
+  // Opens the page, after putting these entries in localStorage.
   async open(stored = {}) {
     await this.send("Page.navigate", { url: `${this.origin}/licenses.txt` })
     await this.run(stored => Object.assign(localStorage, stored) && null, stored)
@@ -169,7 +169,7 @@ class Browser {
   }
 
   // Expects the card that's up, and then the name of each night's button that has a star. The page
-  // reads its files a moment after it opens, which is longer on a busy machine.
+  // reads its backups a moment after it opens, which is longer on a busy machine.
   async expectShown(expected) {
     for (const deadline = Date.now() + 10_000; ; await sleep(100)) {
       const names = await this.run(() => [...document.querySelectorAll("nav button")].map(it => it.ariaLabel))

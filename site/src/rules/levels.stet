@@ -98,6 +98,8 @@ pub table Star | label: Str {
   spare_leaf   | "Have a leaf left over"
 }
 
+pub type StarCount = Int where 0 <= it <= 3
+
 pub fn stars(night: Night) -> List<Star> {
   claim result.is_empty() == (night.stage != :over(:snack))
   claim if night.stage == :over(:snack) {

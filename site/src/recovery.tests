@@ -1,5 +1,5 @@
-// A browser that's killed keeps its files, but its texts go back to how they were a while before.
-// These tests turn them back by hand, and test/killed.mjs kills a real browser.
+// A browser that's killed keeps IndexedDB, but localStorage goes back to how it was a while before.
+// These tests turn it back by hand, and test/killed.mjs kills a real browser.
 import random
 import test_tabs { BrowserTab, css, open_blank_tab, open_tab, wait }
 import ./helpers { NoLayout, Silence, card_title, clock, hold, readings }
@@ -9,13 +9,14 @@ import ./synth { Synth }
 
 with test_tabs, Synth = Silence {}, Ruler = NoLayout {}
 
-type Texts = List<(Text, Text?)>
+// All that's in localStorage at one moment.
+type Snapshot = List<(Text, Text?)>
 
-fn texts_in(tab: BrowserTab) -> Texts {
+fn snapshot(tab: BrowserTab) -> Snapshot {
   tab.stored_keys(:local).map(key => (key, tab.stored(:local, key)))
 }
 
-fn crash(tab: BrowserTab, on_disk: Texts) -> BrowserTab {
+fn crash(tab: BrowserTab, on_disk: Snapshot) -> BrowserTab {
   tab.close()
   reopened = open_blank_tab()
   for key in reopened.stored_keys(:local) { reopened.store(:local, key, none) }
@@ -50,11 +51,11 @@ test "whatever a crash turns back, it takes no star, and brings back no night th
   var tab = open_tab("/")
   tab.set_frame_rate(10)
 
-  // The texts as they were at each moment, and the night in them if it's still in play.
-  var moments: List<(Texts, List<Text>?)> = [(texts_in(tab), none)]
+  // Each moment's snapshot, and the night in it if it's still in play.
+  var moments: List<(Snapshot, List<Text>?)> = [(snapshot(tab), none)]
   for outcome in outcomes {
     open_last_moment(tab, Level.all[rng.below(2)], rng.below(2) == 0)
-    moments.push((texts_in(tab), opening(tab)))
+    moments.push((snapshot(tab), opening(tab)))
     match outcome {
       :win => hold(tab, 500ms)
       :loss => tab.press("space")
@@ -64,7 +65,7 @@ test "whatever a crash turns back, it takes no star, and brings back no night th
 
     wait(100ms)
     for edit earlier in moments { earlier.1 = none }
-    moments.push((texts_in(tab), none))
+    moments.push((snapshot(tab), none))
   }
 
   buttons = night_buttons(tab)
@@ -86,7 +87,7 @@ test "whatever a crash turns back, it takes no star, and brings back no night th
 test "a won night stays gone even if the next had been begun before the crash" {
   var tab = open_tab("/")
   open_last_moment(tab, :kettle, false)
-  on_disk = texts_in(tab)
+  on_disk = snapshot(tab)
   hold(tab, 2500ms)
   tab.click("Next night")
   tab.click("Begin the evening")
@@ -95,7 +96,7 @@ test "a won night stays gone even if the next had been begun before the crash" {
   expect opening(tab) == ["2", "Night 2: The Cuckoo", "9:00 pm"]
 }
 
-// These are the very texts that the page saved before it kept any files.
+// This is just what the page saved before it made any backups.
 test "stars, a mark and a night from before are all still there" {
   tab = open_blank_tab()
   tab.store(:local, "progress", `{"stars":{"cuckoo":2},"unmarked":[]}`)
@@ -112,4 +113,13 @@ test "stars, a mark and a night from before are all still there" {
     expect card_title(tab) == "Paused" and readings(tab) == ["9:50 pm", "76", "64", "4 of 6"]
     expect tab.is_visible("Night 2: The Cuckoo, 2 stars, in one go")
   }
+}
+
+test "the backups that players already have are still read" {
+  first = open_tab("/")
+  first.store_file("thrown_away", "7".bytes)
+  first.store_file("wins/kettle-3-true", `{"level":"kettle","stars":3,"is_one_go":true}`.bytes)
+  tab = crash(first, [("night", helpers.kept(:kettle, 400)), ("thrown_away", "6")])
+  expect card_title(tab) == "Night 2: The Cuckoo" and tab.stored(:local, "thrown_away") == "7"
+  expect tab.is_visible("Night 1: The Kettle, 3 stars, in one go")
 }
