@@ -42,7 +42,7 @@
 
 /* The notch marks the half that a star depends on. */
 .track { position: relative; height: 1.1rem; border-radius: 1rem; background: var(--well); overflow: hidden }
-.track::after { content: ""; position: absolute; inset: 0 50% 0 auto; border-right: 2px solid var(--line) }
+.track::after { content: ""; position: absolute; inset: 0 calc(100% - var(--notch)) 0 auto; border-right: 2px solid var(--line) }
 .fill { height: 100%; background: #f0cf77; transition: width 0.05s linear }
 .restless .fill { background: var(--alarm) }
 

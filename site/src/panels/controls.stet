@@ -4,6 +4,7 @@ import ../aims { Use }
 import ../clock
 import ../game
 import ../presses
+import ../rules/baby { Baby, restless_unrest }
 import ../rules/night { Night, raid_ticks, toss_ticks }
 import ../rules/time { EveningMinute, midnight }
 import ../shown
@@ -12,7 +13,7 @@ pub view Controls() {
   <div class="controls">
     <Lettuce left={shown.night.leaves_left} bought={shown.night.leaves_bought}/>
     if shown.picked is some(minute) { <LookBackButtons minute={minute}/> } else { <HoldButton/> }
-    <BabyMeter unrest={shown.night.baby.unrest()}/>
+    <BabyMeter baby={shown.night.baby}/>
   </div>
 }
 
@@ -87,23 +88,23 @@ view Lettuce(left: Int, bought: Int) {
   </div>
 }
 
-view BabyMeter(unrest: Int) {
-  <div class="gauge baby" class.restless={unrest >= 50}>
-    <p><span>"Baby"</span><b>{sleep_words(unrest)}</b></p>
+view BabyMeter(baby: Baby) {
+  <div class="gauge baby" class.restless={baby.is_restless()}>
+    <p><span>"Baby"</span><b>{sleep_words(baby)}</b></p>
     <div
       class="track"
       role="meter"
       aria-label="How near the baby is to waking"
-      aria-valuenow={unrest}
+      aria-valuenow={baby.unrest()}
+      style.--notch="{restless_unrest}%"
     >
-      <div class="fill" style.width="{unrest}%"></div>
+      <div class="fill" style.width="{baby.unrest()}%"></div>
     </div>
   </div>
 }
 
-table sleep_words(unrest: Int) -> Str {
-  0       => "Fast asleep"
-  1..=49  => "Stirring"
-  50..=99 => "Restless"
-  else    => "Awake!"
+fn sleep_words(baby: Baby) -> Str {
+  if baby.is_awake() { return "Awake!" }
+  if baby.is_restless() { return "Restless" }
+  if baby.unrest() > 0 { "Stirring" } else { "Fast asleep" }
 }

@@ -5,6 +5,9 @@ pub type Depth = Int where 1 <= it <= 10_000
 
 const stir_per_squealer = 2
 
+// The baby is restless from half way up its meter, and a star depends on its never getting there.
+pub const restless_unrest = 50
+
 pub type Baby {
   pub readonly depth: Depth,
   pub readonly stirring: Size = 0,
@@ -34,6 +37,14 @@ pub fn Baby.unrest(self) -> Int {
 }
 
 pub fn Baby.worst_unrest(self) -> Int { @worst_stirring * 100 / @depth }
+
+pub fn Baby.is_restless(self) -> Bool {
+  claim result == (2 * @stirring >= @depth)
+
+  @unrest() >= restless_unrest
+}
+
+pub fn Baby.has_been_restless(self) -> Bool { @worst_unrest() >= restless_unrest }
 
 // A tick goes by in which this many pigs squeal.
 pub fn Baby.listen(edit self, squealers: Size) {

@@ -113,7 +113,7 @@ pub fn stars(night: Night) -> List<Star> {
 
   if night.stage != :over(:snack) { return [] }
   var earned: List<Star> = [:snack]
-  if night.baby.worst_unrest() < 50 { earned.push(:sound_asleep) }
+  if not night.baby.has_been_restless() { earned.push(:sound_asleep) }
   if night.leaves_left > 0 { earned.push(:spare_leaf) }
   earned
 }

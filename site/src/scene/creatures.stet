@@ -57,11 +57,9 @@ pub fn mood_of(pig: Pig, is_munching: Bool) -> Mood {
 }
 
 pub view Cot(baby: Baby) {
-  live is_restless = baby.unrest() >= 50
-
   <g
     class="cot"
-    class.restless={@is_restless}
+    class.restless={baby.is_restless()}
     class.awake={baby.is_awake()}
     transform="translate(550 200)"
   >
@@ -76,7 +74,7 @@ pub view Cot(baby: Baby) {
       if baby.is_awake() {
         <path class="line" d="M-50 -10l8 4l-8 3M-22 -10l-8 4l8 3"/>
         <ellipse fill="#6b2233" cx="-36" cy="9" rx="8" ry="7"/>
-      } else if @is_restless {
+      } else if baby.is_restless() {
         <path class="line" d="M-50 -3h9M-31 -3h9M-49 -9l7 -3M-23 -9l-7 -3M-40 11q4 -5 8 0"/>
       } else {
         <path class="line" d="M-50 -4q4 5 9 0M-31 -4q4 5 9 0M-39 9q3 3 6 0"/>
@@ -87,7 +85,7 @@ pub view Cot(baby: Baby) {
       d="M-76 54V-18M76 54V-8M-76 40H76M-76 22H76M-51 22v18M-25 22v18M0 22v18M25 22v18M51 22v18"
     />
     <text class="snore" x="10" y="-40">
-      if baby.is_awake() { "WAAAH!" } else if @is_restless { "mmh…" } else { "z z Z" }
+      if baby.is_awake() { "WAAAH!" } else if baby.is_restless() { "mmh…" } else { "z z Z" }
     </text>
   </g>
 }
