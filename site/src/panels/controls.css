@@ -1,3 +1,4 @@
+/* In a window of one column, app.css lays these out in two rows. */
 .controls {
   display: grid;
   grid-template-columns: 1fr minmax(0, 1.25fr) 1fr;
@@ -61,23 +62,6 @@
   .hold strong { font-size: clamp(0.85rem, 2.1vw, 1.05rem) }
   .hold small, .gauge p { font-size: 0.7rem }
   .choices button { font-size: 0.75rem }
-}
-
-@media (max-width: 56rem) and (orientation: portrait), (max-width: 38rem) {
-  .controls {
-    position: sticky;
-    bottom: 0;
-    z-index: 1;
-    order: 1;
-    grid-template-columns: 1fr 1fr;
-    gap: 0.4rem 1rem;
-    margin-inline: -0.6rem;
-    padding: 0.3rem 0.9rem 0.75rem;
-    background: var(--panel);
-    box-shadow: 0 -0.4rem 1rem #0007;
-  }
-
-  .hold, .choices { grid-area: 2 / 1 / 3 / 3 }
 }
 
 /* A contrast theme drops every fill that isn't in its own colors. */

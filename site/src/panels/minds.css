@@ -1,8 +1,5 @@
-.minds { display: grid; gap: 0.5rem; grid-template-columns: repeat(auto-fit, minmax(15rem, 1fr)) }
-
-/* The bars shrink so that every pig's card fits beside the house. */
-.minds { --well-height: 5.5rem }
-.minds:has(.mind:nth-of-type(4)) { --well-height: clamp(2.6rem, 25dvh - 7.9rem, 5.5rem) }
+/* app.css fits the cards to the window, by these two variables and --well-height. */
+.minds { display: grid; gap: var(--pig-gap); grid-template-columns: var(--pig-columns) }
 
 .mind {
   display: grid;
@@ -76,21 +73,7 @@ hgroup p { color: var(--dim); font-size: 0.75rem; line-height: 1.2 }
 .name span { display: none }
 @container (min-width: 4.4rem) { .name span { display: inline } }
 
-@media (max-height: 30rem) {
-  .minds { --well-height: clamp(1.3rem, 50dvh - 8.4rem, 5.5rem) }
-}
-
-@media (max-height: 42rem) {
-  .minds:has(.mind:nth-of-type(4)) { grid-template-columns: 1fr 1fr; --well-height: clamp(1.3rem, 50dvh - 8rem, 5.5rem) }
-}
-
-@media (max-width: 56rem) and (orientation: portrait), (max-width: 38rem) {
-  .minds { --well-height: 3.6rem }
-  .minds:has(.mind:nth-of-type(4)) { --well-height: clamp(1.3rem, 14dvh - 3.6rem, 3.6rem) }
-  .minds { grid-template-columns: repeat(auto-fit, minmax(9rem, 1fr)); gap: 0.3rem }
-}
-
-/* In a small window, a card drops its portrait and keeps every figure. */
+/* In app.css's one column or short window, a card drops its portrait and keeps every figure. */
 @media (max-width: 56rem) and (orientation: portrait), (max-width: 38rem), (max-height: 42rem) {
   .mind { grid-template-columns: minmax(0, 1fr); gap: 0.2rem; padding: 0.2rem 0.25rem 0.15rem; border-radius: 0.7rem }
   .who { gap: 0.2rem }
