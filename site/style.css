@@ -11,6 +11,8 @@
   --dim: #aeb2dc;
   --lettuce: #9bdc5a;
   --alarm: #ff6b7d;
+  --fridge-door: #bfe6ec;
+  --fridge-sound: #8fe0f5;
   --radius: 0.7rem;
   --font-heading: "Iowan Old Style", "Palatino Linotype", Palatino, Georgia, serif;
   --font-sans: ui-rounded, "Avenir Next", "Segoe UI", system-ui, sans-serif;
@@ -18,7 +20,7 @@
 
 html, body { background: var(--night); color: var(--ink) }
 
-.sound-fridge { --tone: #8fe0f5 }
+.sound-fridge { --tone: var(--fridge-sound) }
 .sound-kettle { --tone: #ff9f5a }
 .sound-steps { --tone: #c9a2ff }
 .sound-door { --tone: #ff8fb1 }

@@ -11,7 +11,7 @@
   gap: 0.1rem;
   padding: 0.7rem 1rem;
   border-radius: 1.1rem;
-  background: linear-gradient(90deg, var(--lettuce) var(--filled), #bfe6ec var(--filled));
+  background: linear-gradient(90deg, var(--lettuce) var(--filled), var(--fridge-door) var(--filled));
   box-shadow: 0 5px 0 #5f8794;
   color: #14233a;
   text-align: center;
@@ -29,7 +29,7 @@
 
 .choices { display: flex; gap: 0.4rem }
 .choices button { flex: auto; min-width: 0; min-height: 2.75rem; padding: 0.2rem 0.4rem; line-height: 1.15; white-space: normal; background: var(--line); font-weight: 700 }
-.choices .go { background: #bfe6ec; color: #14233a }
+.choices .go { background: var(--fridge-door); color: #14233a }
 .choices button:hover { filter: brightness(1.1) }
 
 .gauge { display: grid; grid-template-columns: minmax(0, 1fr); gap: 0.35rem; min-width: 0 }

@@ -1,14 +1,5 @@
 .look-back { display: flex; flex-wrap: wrap; gap: 0.25rem 0.4rem; align-items: center }
 
-.clock {
-  flex: none;
-  width: 5.4rem;
-  margin: 0;
-  font: 700 1.2rem var(--font-heading);
-  font-variant-numeric: tabular-nums lining-nums;
-  white-space: nowrap;
-}
-
 .hint { flex: 1 1 0; margin: 0; color: var(--dim); font-size: 0.85rem; line-height: 1.15 }
 .icon { width: 2.75rem; background: var(--panel) }
 .icon:hover { background: var(--line) }
@@ -26,7 +17,7 @@ li { margin: 0 }
 .visit-marker { bottom: 0.1rem; width: 1.15rem; height: 1.4rem; border: 1px solid var(--night); border-radius: 0 0.6rem 0.6rem; cursor: pointer }
 
 .kind-feed { --tone: var(--lettuce) }
-.kind-empty { --tone: #8fe0f5 }
+.kind-empty { --tone: var(--fridge-sound) }
 .kind-raid { --tone: #f7a8bd }
 
 /* Whatever playing on would drop is dimmed. */

@@ -9,7 +9,7 @@ import ../rules/time { EveningMinute, clock_face, latest_minute, ticks_per_hour,
 import ../rules/visits { Kind, Visit, visits_in }
 import ../shown
 import ../sound_icon { SoundIcon }
-import ./timeline { SoundKey }
+import ./timeline { SoundKey, TimeOfNight }
 
 // The strip runs on to the next ten minutes, which leaves room for a marker at the present.
 const ticks_per_notch = 10 * ticks_per_minute
@@ -23,7 +23,7 @@ pub view NightStrip() {
   task show_last_visit { follow(@minute) }
 
   <section class="look-back" aria-label="Looking back">
-    <p class="clock">{clock_face(shown.night.tick)}</p>
+    <TimeOfNight/>
     <p class="hint" role="status">{hint(@minute)}</p>
     <button
       class="icon"

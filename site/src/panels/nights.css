@@ -15,7 +15,7 @@ button {
 }
 
 button:hover { color: var(--ink) }
-button[aria-current="step"] { box-shadow: inset 0 0 0 2px #bfe6ec; color: var(--ink) }
+button[aria-current="step"] { box-shadow: inset 0 0 0 2px var(--fridge-door); color: var(--ink) }
 .pips { color: var(--line); font-size: 0.65rem }
 .lit { color: #ffc93c }
 .mark { position: absolute; top: 0.2rem; right: 0.1rem; width: 0.75rem; height: 0.75rem; color: var(--lettuce); fill: currentColor }

@@ -32,7 +32,7 @@ ol { margin: 0; padding: 0; list-style: none }
 
 .hand, .raid-span { position: absolute; inset-block: 0; pointer-events: none }
 .hand { width: 3px; margin-left: -1px; background: #fff; box-shadow: 0 0 8px #fff }
-.raid-span { border: 2px dashed #8fe0f5; border-radius: 0.3rem; background: #8fe0f530 }
+.raid-span { border: 2px dashed var(--fridge-sound); border-radius: 0.3rem; background: color-mix(in srgb, var(--fridge-sound) 18.8%, transparent) }
 
 /* A short marker has its moon under its icon. */
 .strip { container-type: inline-size }
@@ -56,7 +56,7 @@ ol { margin: 0; padding: 0; list-style: none }
 }
 
 @media (max-width: 34rem) {
-  .clock { flex: 1 }
+  .timeline .clock { flex: 1 }
   .strip { order: 1; flex-basis: 100% }
 }
 

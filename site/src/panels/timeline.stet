@@ -10,7 +10,7 @@ import ../sound_icon { SoundIcon }
 
 pub view Timeline() {
   <div class="timeline">
-    <p class="clock">{clock_face(shown.night.tick)}</p>
+    <TimeOfNight/>
     <div class="strip">
       <ol aria-label="Every hour’s noises">
         for noise in shown.night.schedule key "{noise.sound.name}{noise.minute}" {
@@ -23,6 +23,10 @@ pub view Timeline() {
     <ClockButtons/>
     <SoundKey/>
   </div>
+}
+
+pub view TimeOfNight() {
+  <p class="clock">{clock_face(shown.night.tick)}</p>
 }
 
 // On a crowded night, neither the markers nor the pigs' cards have room for the sounds' names.

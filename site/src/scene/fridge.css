@@ -1,4 +1,5 @@
 .door { transform-origin: 310px 430px; transition: transform 0.14s ease-out }
+.enamel { fill: var(--fridge-door) }
 .open .door { transform: scaleX(-0.4) }
 .glow { fill: #d9f7ff; opacity: 0; transition: opacity 0.14s }
 .open .glow { opacity: 0.2 }

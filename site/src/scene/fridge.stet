@@ -13,7 +13,7 @@ pub view Fridge(is_open: Bool, leaves: Int, has_cake: Bool) {
       <circle class="stock" cx={237 + i % 5 * 13} cy={497 - i / 5 * 13} r="9"/>
     }
     <g class="door">
-      <rect x="216" y="342" width="94" height="176" rx="12" fill="#bfe6ec"/>
+      <rect class="enamel" x="216" y="342" width="94" height="176" rx="12"/>
       <path d="M216 402h94" stroke="#8fb9c4" stroke-width="3"/>
       <path d="M229 366v22M229 416v34" stroke="#5f8794" stroke-width="5" stroke-linecap="round"/>
       <rect x="258" y="420" width="32" height="36" fill="#fffaf0" transform="rotate(6 274 438)"/>
