@@ -3,7 +3,7 @@ import ./helpers {
   NoLayout, Silence, begin, card_title, clock, hold, hold_button, hurry_downstairs, ready_to_raid,
 }
 import ./ruler { Ruler }
-import ./rules/levels
+import ./rules/playing
 import ./synth { Synth }
 
 with test_tabs, Synth = Silence {}, Ruler = NoLayout {}
@@ -216,7 +216,7 @@ test "a raid on two untaught pigs blames them both, and no minute would have won
 test "a win with no leaf left has two stars, and a screen reader is told which" {
   set_time_limit(120s)
   tab = helpers.begin_night(1)
-  feeds = List.filled_by(6, i => levels.Move.feed(13 + i * 30))
+  feeds = List.filled_by(6, i => playing.Move.feed(13 + i * 30))
   helpers.play_moves(tab, feeds + [:peek(169), :peek(175), :raid(182)])
   expect tab.texts(css(".mind b"))[..2] == ["36", "96"] and tab.count(css(".one-go")) == 1
   expect List.filled_by(3, i => tab.name_of(css(".stars li:nth-of-type({i + 1}) svg")))

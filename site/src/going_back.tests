@@ -6,7 +6,7 @@ import ./helpers {
   wait_until,
 }
 import ./ruler { Ruler }
-import ./rules/levels { Move }
+import ./rules/playing { Move }
 import ./synth { Synth }
 
 with test_tabs, Synth = Silence {}, Ruler = NoLayout {}

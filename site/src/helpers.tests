@@ -3,7 +3,8 @@ import ./aims { Control }
 import ./ruler { Ruler }
 import ./rules/attempt { Attempt }
 import ./rules/kept_night
-import ./rules/levels { Level, Move }
+import ./rules/levels { Level }
+import ./rules/playing { Move }
 import ./synth { Synth, Tone }
 
 pub data Silence {}
@@ -72,7 +73,7 @@ pub fn play_until_midnight(tab: BrowserTab, moves: [Move]) {
 // The first night at midnight, with Biscuit fooled.
 pub fn ready_to_raid() -> BrowserTab {
   tab = begin()
-  play_until_midnight(tab, levels.solution(:kettle))
+  play_until_midnight(tab, playing.solution(:kettle))
   tab
 }
 
@@ -138,11 +139,9 @@ pub fn paused_after_three_visits() -> BrowserTab {
 // A night's solution up to this tick, as the browser would keep it.
 pub fn kept(level: Level, tick: Int, has_gone_back: Bool = false) -> Text {
   var attempt = Attempt(level.setup(), has_gone_back: has_gone_back)
-  timings = levels.solution(level).map(move => move.timing())
-  for now in 0..tick {
-    if timings.any(((start, length)) => now == start + length) { attempt.play(:shut) }
-    if timings.any(((start, _)) => now == start) { attempt.play(:open) }
-    attempt.play(:tick)
+  for step in playing.attempt_with(level, playing.solution(level)).steps {
+    if attempt.night.tick == tick { break }
+    attempt.play(step)
   }
 
   kept_night.write(level, attempt, false)

@@ -1,7 +1,7 @@
 // What's in view in a small window, where the controls stay fixed over whatever scrolls.
 import test_tabs { BoundingBox, BrowserTab, becomes_true, css, open_blank_tab, wait }
 import ./helpers { Silence, card_title, clock, play_until_midnight }
-import ./rules/levels
+import ./rules/playing
 import ./synth { Synth }
 
 with test_tabs, Synth = Silence {}
@@ -127,7 +127,7 @@ test "looking back, the strip, a visit, the choices and every pig's figures are 
   tab = open_at(390, 664)
   tab.click("Night 6: Full House, 0 stars")
   tab.click("Begin the evening")
-  play_until_midnight(tab, levels.solution(:full_house))
+  play_until_midnight(tab, playing.solution(:full_house))
   tab.press("escape")
   tab.click("Look back")
   tab.type("Minute", "0")

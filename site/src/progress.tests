@@ -4,7 +4,7 @@ import ./helpers {
   play_moves, play_until_midnight, ready_to_raid, wait_until,
 }
 import ./ruler { Ruler }
-import ./rules/levels { Move }
+import ./rules/playing { Move }
 import ./synth { Synth }
 
 with test_tabs, Synth = Silence {}, Ruler = NoLayout {}
@@ -25,7 +25,7 @@ test "a worse win doesn't take stars away" {
   tab.click("Night 1: The Kettle, 3 stars, in one go")
   tab.click("Begin the evening")
   noise: List<Move> = [:peek(0), :peek(4), :peek(8)]
-  play_until_midnight(tab, noise + levels.solution(:kettle))
+  play_until_midnight(tab, noise + playing.solution(:kettle))
   hold(tab, 8200ms)
   expect tab.texts(css(".stars .earned")) == ["Get the snack", "Have a leaf left over"]
   expect lit_stars(tab) == 3
@@ -95,7 +95,7 @@ test "a win after going back has no mark, until a win in one go, however few its
   tab.click("Night 1: The Kettle, 3 stars")
   tab.click("Begin the evening")
   noise: List<Move> = [:peek(0), :peek(4), :peek(8)]
-  play_until_midnight(tab, noise + levels.solution(:kettle))
+  play_until_midnight(tab, noise + playing.solution(:kettle))
   hold(tab, 8200ms)
   expect tab.count(css(".stars .earned")) == 2 and marks(tab) == (1, 1) and lit_stars(tab) == 3
 }
@@ -120,7 +120,7 @@ test "starting again from nine by any route is a fresh try" {
   }
 
   tab.click(if route == :start_over { "Begin the evening" } else { "Play from here" })
-  play_until_midnight(tab, levels.solution(:kettle))
+  play_until_midnight(tab, playing.solution(:kettle))
   hold(tab, 8200ms)
   expect marks(tab) == (1, 1)
 }
@@ -131,7 +131,7 @@ test "a night that was won before there was a way back has the mark, and keeps i
   tab.reload()
   expect tab.is_visible("Night 2: The Cuckoo, 2 stars, in one go") and marks(tab) == (0, 1)
   tab.click("Begin the evening")
-  play_until_midnight(tab, levels.solution(:kettle))
+  play_until_midnight(tab, playing.solution(:kettle))
   tab.press("escape")
   tab.click("Look back")
   tab.click("Play from here")

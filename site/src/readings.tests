@@ -2,7 +2,7 @@
 import test_tabs { BrowserTab, css, open_tab, wait }
 import ./helpers { NoLayout, Silence, begin, hold, hold_button, play_until_midnight, ready_to_raid }
 import ./ruler { Ruler }
-import ./rules/levels
+import ./rules/playing
 import ./synth { Synth }
 
 with test_tabs, Synth = Silence {}, Ruler = NoLayout {}
@@ -57,7 +57,7 @@ test "only the pig that squealed is blamed, with the sounds that added up" {
   tab = open_tab("/")
   tab.click("Night 3: Mind the Gap, 0 stars")
   tab.click("Begin the evening")
-  play_until_midnight(tab, levels.solution(:gap))
+  play_until_midnight(tab, playing.solution(:gap))
   hold(tab, 4s)
   expect tab.texts(css(".note h2 + p"))
     == ["Mabel heard the fridge (18) plus the pipes (25), and squeals over 30."]

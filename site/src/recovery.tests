@@ -5,6 +5,7 @@ import test_tabs { BrowserTab, css, open_blank_tab, open_tab, wait }
 import ./helpers { NoLayout, Silence, card_title, clock, hold, readings }
 import ./ruler { Ruler }
 import ./rules/levels { Level }
+import ./rules/playing
 import ./synth { Synth }
 
 with test_tabs, Synth = Silence {}, Ruler = NoLayout {}
@@ -29,8 +30,9 @@ fn crash(tab: BrowserTab, on_disk: Snapshot) -> BrowserTab {
 
 // Takes up a raid that's two ticks short of three stars.
 fn open_last_moment(tab: BrowserTab, level: Level, has_gone_back: Bool) {
-  (start, length) = (levels.solution(level).last() else panic("it ends with a raid")).timing()
-  tab.store(:local, "night", helpers.kept(level, start + length - 2, has_gone_back: has_gone_back))
+  raid = playing.solution(level).last() else panic("it ends with a raid")
+  tick = raid.start() + raid.length() - 2
+  tab.store(:local, "night", helpers.kept(level, tick, has_gone_back: has_gone_back))
   tab.reload()
 }
 

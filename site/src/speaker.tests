@@ -1,7 +1,7 @@
 import test_tabs { BrowserTab, css, open_tab, wait }
 import ./helpers { NoLayout, Silence, begin, card_title, hold, play_until_midnight, ready_to_raid }
 import ./ruler { Ruler }
-import ./rules/levels
+import ./rules/playing
 
 test "the fridge and the squeal are heard until the page is muted"
     with test_tabs, Synth = Silence {}, Ruler = NoLayout {} {
@@ -20,7 +20,7 @@ fn third_night_at_midnight() -> BrowserTab {
   tab = open_tab("/")
   tab.click("Night 3: Mind the Gap, 0 stars")
   tab.click("Begin the evening")
-  play_until_midnight(tab, levels.solution(:gap))
+  play_until_midnight(tab, playing.solution(:gap))
   tab
 }
 

@@ -1,31 +1,5 @@
-import ./levels { Level, Move, stars }
-
-pub fn run_until(edit attempt: Attempt, tick: Int) {
-  while attempt.night.tick < tick and not attempt.night.is_over() { attempt.play(:tick) }
-}
-
-// As on the page, a feed is held for a second, and a tap for a tenth.
-pub fn make_moves(edit attempt: Attempt, moves: [Move]) {
-  for move in moves {
-    (minute, length) = match move {
-      :feed(minute) => (minute, 20)
-      :peek(minute) => (minute, 2)
-      :raid(minute) => (minute, 120)
-    }
-
-    run_until(edit attempt, minute * 8)
-    attempt.play(:open)
-    run_until(edit attempt, minute * 8 + length)
-    attempt.play(:shut)
-  }
-}
-
-pub fn attempt_with(level: Level, moves: [Move], until_minute: Int = 0) -> Attempt {
-  var attempt = Attempt(level.setup())
-  make_moves(edit attempt, moves)
-  run_until(edit attempt, until_minute * 8)
-  attempt
-}
+import ./levels { Level, stars }
+import ./playing { Move, attempt_with, make_moves, play_until }
 
 // The tick, Biscuit's fridge and kettle, and the leaves.
 fn figures(attempt: Attempt) -> List<Int> {
@@ -52,7 +26,7 @@ test "a minute is the moment before any press in it, and gives way if the fridge
 test "a door that's let go just after the clock turns was open at that minute" {
   var attempt = Attempt(Level.kettle.setup())
   attempt.play(:open)
-  run_until(edit attempt, 8)
+  play_until(edit attempt, 8)
   attempt.play(:shut)
   expect attempt.back_at(1).night.tick == 0
 }
@@ -66,7 +40,7 @@ test "a baby that was woken in what's undone costs no star" {
   expect attempt.night.stage == :over(:baby_woke) and attempt.night.tick / 8 == 41
   attempt = attempt.back_at(24)
   expect attempt.night.pigs[0].is_squealing() and figures(attempt) == [192, 100, 40, 5]
-  run_until(edit attempt, 27 * 8)
+  play_until(edit attempt, 27 * 8)
   expect figures(attempt) == [216, 60, 40, 5]
   make_moves(edit attempt, [:feed(43), :peek(53), :peek(60), :raid(182)])
   expect stars(attempt.night).size == 3 and attempt.night.leaves_left == 4
@@ -107,10 +81,10 @@ test "however often it goes back, the night and its diary are those of the kept 
   for turn in turns {
     match turn {
       :press(wait, hold) => {
-        run_until(edit attempt, attempt.night.tick + wait)
+        play_until(edit attempt, attempt.night.tick + wait)
         down = attempt.night.tick
         attempt.play(:open)
-        run_until(edit attempt, down + hold)
+        play_until(edit attempt, down + hold)
         attempt.play(:shut)
         kept.push((down, attempt.night.tick))
       }

@@ -1,6 +1,7 @@
 import random
 import ./levels { Level }
 import ./night { raid_ticks }
+import ./playing { hold, run, run_until }
 
 // Plays the first night as told, by someone who reads the advice only once in so many ticks.
 fn obey(slowness: Int, ignored_ticks: Int) -> Night {
@@ -25,13 +26,8 @@ test "doing as the coach says wins the first night, even slowly and after missin
 
 test "the coach says so when the lettuce has been wasted" {
   var night = Night(Level.kettle.setup())
-  for _ in 0..6 {
-    night.open_fridge()
-    for _ in 0..16 { night.advance() }
-    night.shut_fridge()
-  }
-
-  for _ in 0..60 { night.advance() }
+  for _ in 0..6 { hold(edit night, toss_ticks) }
+  run(edit night, 60)
   expect advise(night) == :no_lettuce
   while night.stage == :evening { night.advance() }
   expect advise(night) == :hopeless
@@ -41,10 +37,6 @@ fn first_night_at(tick: Int) -> Night {
   var night = Night(Level.kettle.setup())
   run(edit night, tick)
   night
-}
-
-fn run(edit night: Night, ticks: Int) {
-  for _ in 0..ticks { night.advance() }
 }
 
 // The kettle boils on tick 96, and fades on tick 156.
@@ -64,10 +56,8 @@ test "the coach doesn't wait for a kettle once the last one has boiled" {
 test "the coach doesn't give up at midnight on a tap that's about to fool him" {
   var night = first_night_at(0)
   for (start, length) in [(1060, 16), (1100, 1), (1300, 16), (1380, 1), (1430, 1)] {
-    run(edit night, start - night.tick)
-    night.open_fridge()
-    run(edit night, length)
-    night.shut_fridge()
+    run_until(edit night, start)
+    hold(edit night, length)
   }
 
   run(edit night, 10)

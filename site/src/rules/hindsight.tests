@@ -1,11 +1,10 @@
-import ./attempt { Attempt, attempt_with, run_until }
-import ./levels { Level, Move, solution }
+import ./attempt { Attempt }
+import ./levels { Level }
 import ./night { Setup }
 import ./pig { Pig }
+import ./playing { Move, attempt_with, lessons, play, play_until, run_until }
 import ./schedule { Noise }
 import ./story
-
-fn lessons(level: Level) -> List<Move> { solution(level).filter(move => move is not :raid(_)) }
 
 fn at_midnight(level: Level, moves: [Move]) -> Night {
   attempt_with(level, moves, until_minute: 180).at_midnight() else panic("the baby woke")
@@ -32,7 +31,7 @@ test "when no minute would have won though every pig was fooled, nobody is named
   pig = Pig(:biscuit, habit: :cuckoo, share: 65)
   schedule = [10, 30, 50].map(minute => Noise { minute, sound: :cuckoo })
   var attempt = Attempt(Setup { pigs: [pig], schedule, leaves: 0, sleep_depth: 10_000 })
-  run_until(edit attempt, 1440)
+  play_until(edit attempt, 1440)
   expect story.post_mortem(attempt.night) == "No minute would have won."
 }
 
@@ -46,11 +45,11 @@ test "a minute is listed exactly when the whole night, played again with a raid 
   level = each(Level.all)
   var moves = lessons(level)
   if each(false, true) { moves[moves.size - 1] = :peek(179) }
-  var night = levels.play(level, moves)
-  while night.tick < 1440 and not night.is_over() { night.advance() }
+  var night = play(level, moves)
+  run_until(edit night, 1440)
   stretches = winning_stretches(night)
   for minute in 0..60 {
-    is_won = levels.play(level, moves + [:raid(180 + minute)]).stage == :over(:snack)
+    is_won = play(level, moves + [:raid(180 + minute)]).stage == :over(:snack)
     expect stretches.any(stretch => stretch.first <= minute <= stretch.last) == is_won
   }
 }

@@ -1,4 +1,4 @@
-import ./attempt { attempt_with, run_until }
+import ./playing { attempt_with, lessons, play_until }
 import ./time { EveningMinute, latest_minute }
 
 // A player's browser may hold text like this, so it has to go on meaning the same.
@@ -47,9 +47,9 @@ test "the last tick before dozing off can still be read" {
 }
 
 test "a raid comes back with the door open, and one that's won doesn't come back" {
-  var attempt = attempt_with(:kettle, levels.solution(:kettle)[..5], until_minute: 182)
+  var attempt = attempt_with(:kettle, lessons(:kettle), until_minute: 182)
   attempt.play(:open)
-  run_until(edit attempt, 182 * 8 + 119)
+  play_until(edit attempt, 182 * 8 + 119)
   kept = read_back(write(:kettle, attempt, false))
   expect kept?.attempt == attempt and attempt.night.held == 119
   attempt.play(:tick)
@@ -69,10 +69,10 @@ test "wherever a night is left, it comes back as from a pause, with its diary an
   var attempt = Attempt(level.setup())
   for turn in turns {
     match turn {
-      :wait(ticks) => run_until(edit attempt, attempt.night.tick + ticks)
+      :wait(ticks) => play_until(edit attempt, attempt.night.tick + ticks)
       :hold(ticks) => {
         attempt.play(:open)
-        run_until(edit attempt, attempt.night.tick + ticks)
+        play_until(edit attempt, attempt.night.tick + ticks)
       }
       :let_go => attempt.play(:shut)
       :go_back(minute) =>

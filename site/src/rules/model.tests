@@ -2,9 +2,10 @@
 // happened, where the rules count, and it shares none of their functions.
 import random
 import ./baby { Depth }
-import ./levels { Level, Star, solution, stars }
+import ./levels { Level, Star, stars }
 import ./night { Ending, Night, Setup, Stage }
 import ./pig { Character, Percent, Pig }
+import ./playing { solution }
 import ./schedule { Noise }
 import ./sound { Sound }
 
@@ -247,9 +248,15 @@ fn fumble(level: Level, seed: Int) -> Night {
   setup.leaves -= rng.below(3)
   setup.sleep_depth = setup.sleep_depth * (25 + rng.below(125)) / 100
   for move in solution(level) {
-    (start, hold) = move.timing()
+    // A hold is from a tick short of the least that would work, so that each edge is tried.
+    least = match move {
+      :feed(_) => 16
+      :peek(_) => 1
+      :raid(_) => 120
+    }
+
     lateness = if move is :raid(_) { rng.below(540) - 20 } else { rng.below(16) }
-    press_at(edit presses, start + lateness, hold - 1 + rng.below(8))
+    press_at(edit presses, move.start() + lateness, least - 1 + rng.below(8))
   }
 
   play_both(setup, presses)

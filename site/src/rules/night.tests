@@ -1,4 +1,5 @@
 import ./pig { Character, Pig }
+import ./playing { hold, run }
 import ./schedule { Noise }
 import ./time { last_chance, midnight }
 
@@ -9,16 +10,6 @@ const kettle_and_cuckoo: List<Noise> = [
 
 fn night_with(pigs: List<Pig>, leaves: Size = 5, sleep_depth: Depth = 10_000) -> Night {
   Night(Setup { pigs, schedule: kettle_and_cuckoo, leaves, sleep_depth })
-}
-
-fn run(edit night: Night, ticks: Int) {
-  for _ in 0..ticks { night.advance() }
-}
-
-fn hold(edit night: Night, ticks: Int) {
-  night.open_fridge()
-  run(edit night, ticks)
-  night.shut_fridge()
 }
 
 fn eaten(night: Night) -> List<Int> { night.pigs.map(pig => Int(pig.leaves_eaten)) }

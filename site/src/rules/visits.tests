@@ -1,5 +1,6 @@
-import ./attempt { Attempt, attempt_with, run_until }
-import ./levels { Level, Move }
+import ./attempt { Attempt }
+import ./levels { Level }
+import ./playing { Move, attempt_with, play_until }
 
 fn describe(attempt: Attempt) -> List<Text> {
   visits_in(attempt.diary).map(visit => {
@@ -38,7 +39,7 @@ test "visits that run together give their lesson to the last" {
 
 test "a visit that begins on the very tick that the fridge fades doesn't take that lesson" {
   var attempt = attempt_with(:kettle, [:feed(13), :peek(23)])
-  run_until(edit attempt, 23 * 8 + 30)
+  play_until(edit attempt, 23 * 8 + 30)
   attempt.play(:open)
   expect describe(attempt)[1..] == ["23 empty 0, biscuit fridge 100>60", "26 empty 0"]
 }
@@ -69,11 +70,11 @@ test "every press is a visit, and the visits account for every leaf and each pig
   set_time_limit(120s)
   var attempt = Attempt(level.setup()), starts = List<Int>()
   for (gap, length) in presses {
-    run_until(edit attempt, attempt.night.tick + gap)
+    play_until(edit attempt, attempt.night.tick + gap)
     if attempt.night.is_over() { break }
     starts.push(attempt.night.tick)
     attempt.play(:open)
-    run_until(edit attempt, attempt.night.tick + length)
+    play_until(edit attempt, attempt.night.tick + length)
     attempt.play(:shut)
   }
 
