@@ -1,8 +1,9 @@
 // Picking up a night after the page has been reloaded, or closed and opened again.
 import test_tabs { BrowserTab, css, open_tab, wait }
 import ./helpers {
-  NoLayout, Silence, begin, begin_night, card_title, clock, hold, is_open, look_back_at,
-  paused_after_three_visits, play_moves, readings, ready_to_raid, visit_lines, wait_until,
+  NoLayout, Silence, begin_night, card_title, ending_time, hold, is_open, look_back_at, minute_time,
+  paused_after_three_visits, play_moves, readings, ready_to_raid, time_shown, two_frames,
+  visit_lines, wait_until,
 }
 import ./ruler { Ruler }
 import ./synth { Synth }
@@ -49,7 +50,7 @@ test "a night that wasn't paused comes back in mid-squeal, silently, and waits" 
     tab.set_frame_rate(10)
   }
 
-  expect card_title(tab) == "Paused" and clock(tab) == "10:22 pm"
+  expect card_title(tab) == "Paused" and time_shown(tab) == "10:22 pm"
   expect tab.has_text(css("[aria-current=step]"), "2")
   expect tab.texts(css(".lettuce b")) == ["5 of 7"] and tab.count(css(".in-ear.sound-kettle")) == 2
   expect tab.texts(css(".squealing h2")) == ["Mabel"]
@@ -69,7 +70,7 @@ test "looking back from the Midnight card comes back to that card" {
   wait_until(tab, 180)
   look_back_at(tab, 60)
   tab.reload()
-  expect card_title(tab) == "Midnight" and clock(tab) == "12:00 am"
+  expect card_title(tab) == "Midnight" and time_shown(tab) == "12:00 am"
   expect tab.texts(css(".lettuce b")) == ["2 of 6"]
   expect tab.texts(css("#mind-mabel .sound-pipes b")) == ["25"]
   play_moves(tab, [:raid(218)])
@@ -82,7 +83,7 @@ test "choosing a night, or starting over, throws the kept one away" {
   tab.press("escape")
   tab.click(each("Night 4: Both Ends, 0 stars", "Night 2: The Cuckoo, 0 stars", "Start over"))
   tab.reload()
-  expect card_title(tab) == "Night 1: The Kettle" and clock(tab) == "9:00 pm"
+  expect card_title(tab) == "Night 1: The Kettle" and time_shown(tab) == "9:00 pm"
 }
 
 test "a kept night that's nonsense counts as none, and costs no star" {
@@ -98,26 +99,26 @@ test "a kept night that's nonsense counts as none, and costs no star" {
   expect tab.is_visible("Night 1: The Kettle, 3 stars, in one go")
   tab.click("Begin the evening")
   tab.reload()
-  expect card_title(tab) == "Paused" and clock(tab) == "9:00 pm"
+  expect card_title(tab) == "Paused" and time_shown(tab) == "9:00 pm"
   expect tab.is_visible("Night 1: The Kettle, 3 stars, in one go")
 }
 
 test "once the Midnight card is dismissed, it's the Paused card that comes back" {
-  tab = ready_to_raid()
+  tab = ready_to_raid(1)
   tab.reload()
-  expect card_title(tab) == "Paused" and clock(tab) == "12:00 am"
+  expect card_title(tab) == "Paused" and time_shown(tab) == "12:00 am"
 }
 
 test "a hurried night comes back unhurried" {
   tab = begin_night(1)
   tab.click("Hurry to midnight")
   wait(1100ms)  // That's 264 ticks, at twelve times the speed.
-  expect clock(tab) == "9:33 pm"
+  expect time_shown(tab) == "9:33 pm"
   tab.reload()
-  expect card_title(tab) == "Paused" and clock(tab) == "9:33 pm"
+  expect card_title(tab) == "Paused" and time_shown(tab) == "9:33 pm"
   tab.press("escape")
-  wait(2200ms)
-  expect clock(tab) == "9:38 pm"
+  wait(minute_time * 5 + two_frames)
+  expect time_shown(tab) == "9:38 pm"
 }
 
 test "leaving in the middle of an evening's hold shuts the door, and the visit still counts" {
@@ -134,25 +135,26 @@ test "leaving in the middle of an evening's hold shuts the door, and the visit s
   expect tab.texts(css(".lettuce b")) == [leaves] and tab.count(css(".visit")) == 1
 }
 
+// It's left 4.2 seconds in, so 2.3 more are enough, and 1.5 aren't.
 test "a raid comes back paused, with just the rest left to hold" {
   (rest, title) = each((2300ms, "Cake, in perfect silence"), (1500ms, "You lost your nerve"))
-  tab = ready_to_raid()
+  tab = ready_to_raid(1)
   tab.key_down("space")
   wait(4200ms)
   tab.reload()
   tab.key_up("space")
   wait(10s)
-  expect card_title(tab) == "Paused" and clock(tab) == "12:10 am" and is_open(tab)
+  expect card_title(tab) == "Paused" and time_shown(tab) == "12:10 am" and is_open(tab)
   hold(tab, rest)
-  wait(2s)
+  wait(ending_time)
   expect card_title(tab) == title
 }
 
 test "a lost night isn't kept, even before its card is up, or while it's being looked at" {
-  tab = ready_to_raid()
+  tab = ready_to_raid(1)
   hold(tab, 1s)
   if each(false, true) {
-    wait(3s)
+    wait(ending_time)
     look_back_at(tab, 30)
   }
 
@@ -162,9 +164,9 @@ test "a lost night isn't kept, even before its card is up, or while it's being l
 
 test "going back takes up a lost night again, and a reload doesn't give back the mark" {
   set_time_limit(120s)
-  tab = ready_to_raid()
+  tab = ready_to_raid(1)
   hold(tab, 1s)
-  wait(3s)
+  wait(ending_time)
   tab.click("Back to midnight")
   tab.reload()
   expect card_title(tab) == "Midnight"

@@ -1,9 +1,9 @@
 // Playing on from a minute that's been picked.
 import test_tabs { css, wait }
 import ./helpers {
-  NoLayout, Silence, begin_night, card_title, clock, hold, hold_button, hurry_downstairs, is_open,
-  look_back_at, paused_after_three_visits, play_moves, readings, ready_to_raid, visit_lines,
-  wait_until,
+  NoLayout, Silence, begin_night, card_title, ending_time, hold, hold_button, hour_time, is_open,
+  look_back_at, minute_time, paused_after_three_visits, play_moves, raid, raid_time, readings,
+  ready_to_raid, time_shown, two_frames, visit_lines, wait_until,
 }
 import ./ruler { Ruler }
 import ./rules/playing { Move }
@@ -30,8 +30,8 @@ test "a night that woke the baby can be taken up in mid-squeal, and won with eve
   set_time_limit(120s)
   tab = begin_night(1)
   play_moves(tab, [:feed(13)] + List.filled_by(10, i => Move.peek(23 + 2 * i)))
-  wait(3s)
-  expect card_title(tab) == "The baby’s awake" and clock(tab) == "9:41 pm"
+  wait(ending_time)
+  expect card_title(tab) == "The baby’s awake" and time_shown(tab) == "9:41 pm"
   expect tab.count(css(".hindsight")) == 0 and not tab.is_visible("Back to midnight")
   look_back_at(tab, 24)
   tab.click("Play from here")
@@ -64,17 +64,17 @@ test "going back puts a leaf back in the fridge, and takes its lessons off the g
 }
 
 test "playing from midnight brings up the Midnight card, even from a raid that's paused or won" {
-  tab = ready_to_raid()
+  tab = ready_to_raid(1)
   tab.key_down("space")
-  wait(each(3s, 9s))
+  wait(each(raid_time / 2, raid_time + ending_time))
   tab.press("escape")
   tab.click("Look back")
   tab.click("Play from here")
   wait(2s)
-  expect card_title(tab) == "Midnight" and clock(tab) == "12:00 am" and not is_open(tab)
+  expect card_title(tab) == "Midnight" and time_shown(tab) == "12:00 am" and not is_open(tab)
   tab.click("Creep downstairs")
   tab.key_up("space")
-  hold(tab, 8200ms)
+  raid(tab)
   expect card_title(tab) == "Cake, in perfect silence"
 }
 
@@ -86,14 +86,13 @@ test "playing on is unhurried and shuts the door, whatever was going on at the p
   tab.press("escape")
   look_back_at(tab, 5)
   tab.press_in("Play from here", "enter")
-  wait(2200ms)
-  expect clock(tab) == "9:10 pm" and not is_open(tab)
+  wait(minute_time * 5 + two_frames)
+  expect time_shown(tab) == "9:10 pm" and not is_open(tab)
 }
 
 // Squealing from tick 2 fills the meter of 300 on tick 152, just as the clock turns to 9:19.
 test "there's no playing on from the very moment that the baby woke" {
-  tab = begin_night(1)
-  tab.set_frame_rate(20)
+  tab = begin_night(1, frame_rate: 20)
   wait(125ms)
   for _ in 0..10 {
     tab.press("space")
@@ -101,7 +100,7 @@ test "there's no playing on from the very moment that the baby woke" {
   }
 
   tab.click("Look back")
-  expect clock(tab) == "9:19 pm" and tab.texts(css(".baby b")) == ["Awake!"]
+  expect time_shown(tab) == "9:19 pm" and tab.texts(css(".baby b")) == ["Awake!"]
   expect tab.is_disabled("Play from here")
   tab.click("A minute earlier")
   expect tab.is_enabled("Play from here")
@@ -113,7 +112,7 @@ test "a lost raid says when it should have begun, and going back to midnight can
   play_moves(tab, [
     :feed(74), :peek(83), :peek(101), :feed(134), :peek(144), :peek(162), :raid(181),
   ])
-  expect clock(tab) == "12:03 am" and tab.has_text(css(".note h2 + p"), "Mabel heard")
+  expect time_shown(tab) == "12:03 am" and tab.has_text(css(".note h2 + p"), "Mabel heard")
   expect tab.texts(css(".hindsight"))
     == ["A raid would have won if you’d begun it from 12:11 to 12:47."]
   tab.click("Back to midnight")
@@ -125,13 +124,13 @@ test "a lost raid says when it should have begun, and going back to midnight can
 }
 
 test "letting go and dozing off get the winning minutes too" {
-  tab = ready_to_raid()
-  if each(false, true) { hold(tab, 1s) } else { wait(24s) }
-  wait(3s)
+  tab = ready_to_raid(1)
+  if each(false, true) { hold(tab, 1s) } else { wait(hour_time) }
+  wait(ending_time)
   expect tab.texts(css(".hindsight"))
     == ["A raid would have won if you’d begun it from 12:00 to 12:59."]
   tab.click("Back to midnight")
-  expect card_title(tab) == "Midnight" and clock(tab) == "12:00 am"
+  expect card_title(tab) == "Midnight" and time_shown(tab) == "12:00 am"
 }
 
 // Squealing from tick 1290 fills the meter on tick 1440.
@@ -145,7 +144,7 @@ test "a baby that wakes on the stroke of midnight leaves no midnight to go back 
     wait(1s)
   }
 
-  expect card_title(tab) == "The baby’s awake" and clock(tab) == "12:00 am"
+  expect card_title(tab) == "The baby’s awake" and time_shown(tab) == "12:00 am"
   expect tab.texts(css(".hindsight"))
     == ["No minute would have won. Biscuit wasn’t fooled at midnight."]
   expect tab.is_visible("Look back") and not tab.is_visible("Back to midnight")

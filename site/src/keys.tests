@@ -1,7 +1,8 @@
 // The ways of holding the button, alone and together.
 import test_tabs { becomes_true, css, open_tab, role, wait }
 import ./helpers {
-  NoLayout, Silence, begin, card_title, clock, hold_button, is_open, ready_to_raid,
+  NoLayout, Silence, begin_night, caption, card_title, ending_time, evening_time, hold_button,
+  hurry_to_midnight, is_open, night_button, raid_time, ready_to_raid, time_shown,
 }
 import ./ruler { Ruler }
 import ./synth { Synth }
@@ -9,7 +10,7 @@ import ./synth { Synth }
 with test_tabs, Synth = Silence {}, Ruler = NoLayout {}
 
 test "Enter holds the button too" {
-  tab = begin()
+  tab = begin_night(1, frame_rate: 60)
   tab.key_down("enter")
   wait(1s)
   expect is_open(tab)
@@ -18,14 +19,14 @@ test "Enter holds the button too" {
 }
 
 test "a right click doesn't use up the raid" {
-  tab = ready_to_raid()
+  tab = ready_to_raid(1)
   tab.right_click(hold_button)
-  expect tab.texts(css("#hold small")) == ["Hold for six silent seconds"]
+  expect caption(tab) == "Hold for six silent seconds"
 }
 
 test "a key that's still down from dismissing a card doesn't open the fridge" {
   key = each("space", "enter")
-  tab = begin()
+  tab = begin_night(1, frame_rate: 60)
   tab.key_down("space")
   tab.press("escape")
   tab.key_down("enter")
@@ -34,10 +35,10 @@ test "a key that's still down from dismissing a card doesn't open the fridge" {
 }
 
 test "a key that's still down from the raid doesn't dismiss the ending" {
-  tab = ready_to_raid()
+  tab = ready_to_raid(1)
   key = each("space", "enter")
   tab.key_down(key)
-  wait(9s)
+  wait(raid_time + ending_time)
   tab.key_repeat(key)
   tab.key_up(key)
   expect card_title(tab) == "Cake, in perfect silence"
@@ -46,10 +47,9 @@ test "a key that's still down from the raid doesn't dismiss the ending" {
 }
 
 test "a key that's held into midnight doesn't dismiss its card" {
-  tab = begin()
+  tab = begin_night(1, frame_rate: 4)
   key = each("space", "enter")
-  tab.set_frame_rate(4)
-  wait(71s)
+  wait(evening_time - 1s)
   tab.key_down(key)
   wait(2s)
   tab.key_repeat(key)
@@ -58,25 +58,23 @@ test "a key that's held into midnight doesn't dismiss its card" {
 }
 
 test "tapping Enter into midnight doesn't use up the raid" {
-  tab = begin()
-  tab.set_frame_rate(4)
-  wait(71_500ms)
+  tab = begin_night(1, frame_rate: 4)
+  wait(evening_time - 500ms)
   for _ in 0..4 {
     tab.press("enter")
     wait(500ms)
   }
 
-  expect tab.texts(css("#hold small")) == ["Hold for six silent seconds"]
+  expect caption(tab) == "Hold for six silent seconds"
   expect card_title(tab) == "Midnight"
 }
 
 test "however a key is tapped into midnight, the card waits until the player is ready" {
   set_time_limit(120s)
   (key, down, up) = (each("space", "enter"), each(0s, 400ms, 1500ms), each(0s, 400ms, 900ms))
-  tab = begin()
-  tab.set_frame_rate(4)
+  tab = begin_night(1, frame_rate: 4)
   tab.click("Hurry to midnight")
-  expect becomes_true(10s, () => clock(tab) == "11:52 pm")
+  expect becomes_true(10s, () => time_shown(tab) == "11:52 pm")
   tab.focus(hold_button)
   while card_title(tab) == "" {
     tab.press(key)
@@ -91,13 +89,13 @@ test "however a key is tapped into midnight, the card waits until the player is 
     expect card_title(tab) == "Midnight"
   }
 
-  wait(1100ms)
+  wait(1100ms)  // The card waits for a second with no tap.
   tab.press("enter")
-  expect card_title(tab) == "" and tab.texts(css("#hold small")) == ["Hold for six silent seconds"]
+  expect card_title(tab) == "" and caption(tab) == "Hold for six silent seconds"
 }
 
 test "Esc pauses while the Pause button's tooltip is saying so" {
-  tab = begin()
+  tab = begin_night(1, frame_rate: 60)
   tab.hover("Pause")
   wait(1s)
   expect tab.has_text(role(:tooltip), "Esc")
@@ -106,17 +104,17 @@ test "Esc pauses while the Pause button's tooltip is saying so" {
 }
 
 test "Esc carries on from an ordinary pause, before or after midnight, but not by being held" {
-  tab = if each(false, true) { ready_to_raid() } else { begin() }
+  tab = if each(false, true) { ready_to_raid(1) } else { begin_night(1, frame_rate: 60) }
   tab.key_down("escape")
   tab.key_repeat("escape")
   tab.key_up("escape")
-  paused_at = clock(tab)
+  paused_at = time_shown(tab)
   wait(1s)
-  expect card_title(tab) == "Paused" and clock(tab) == paused_at
+  expect card_title(tab) == "Paused" and time_shown(tab) == paused_at
   tab.key_down("escape")
   tab.key_repeat("escape")
   wait(1s)
-  expect card_title(tab) == "" and clock(tab) != paused_at and tab.is_focused(hold_button)
+  expect card_title(tab) == "" and time_shown(tab) != paused_at and tab.is_focused(hold_button)
 }
 
 test "Esc dismisses no other card" {
@@ -124,12 +122,11 @@ test "Esc dismisses no other card" {
   tab.set_frame_rate(4)
   tab.press("escape")
   tab.click("Begin the evening")
-  tab.click("Hurry to midnight")
-  wait(7s)
+  hurry_to_midnight(tab)
   tab.press("escape")
   tab.click("Creep downstairs")
   tab.press("space")
-  wait(3s)
+  wait(ending_time)
   tab.press("escape")
   expect card_title(tab) == "Wheeked!"
 }
@@ -137,7 +134,7 @@ test "Esc dismisses no other card" {
 test "Space and Esc work at the first press, wherever the pointer or the focus rests" {
   set_time_limit(120s)
   key = each("space", "escape")
-  tab = begin()
+  tab = begin_night(1, frame_rate: 60)
   if each(false, true) {
     for _ in 0..each(1, 2, 3) { tab.press("shift+tab") }
   } else {
@@ -173,7 +170,7 @@ test "the keyboard can find out what a pig's badge and icons mean" {
 
 test "on every night, whatever has a tooltip can be reached with Tab" {
   tab = open_tab("/")
-  tab.click(css("nav button:nth-of-type({each(1..=6)})"))
+  tab.click(night_button(each(1..=6)))
   expect tab.count(css("[data-tip]")) > 0
   expect tab.count(css("[data-tip]:not(button, [tabindex='0'])")) == 0
 }
@@ -201,7 +198,7 @@ test "the mouse and a key can hand a raid over, even across a pause" {
 
 // The raid begins with Space down. A key or the mouse goes down if it's up, and up if it's down.
 fn raid_with(inputs: [Input]) {
-  tab = ready_to_raid()
+  tab = ready_to_raid(1)
   tab.hover(hold_button)
   tab.key_down("space")
 
@@ -231,8 +228,7 @@ fn raid_with(inputs: [Input]) {
       gripping.clear()
     }
 
-    expect tab.texts(css("#hold small"))
-      == [if is_lost { "The night is over" } else { "Don’t let go…" }]
+    expect caption(tab) == if is_lost { "The night is over" } else { "Don’t let go…" }
     if is_lost { return }
     expect card_title(tab) == if gripping.is_empty() { "Paused" } else { "" }
   }

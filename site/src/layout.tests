@@ -1,17 +1,13 @@
 // What's in view in a small window, where the controls stay fixed over whatever scrolls.
-import test_tabs { BoundingBox, BrowserTab, becomes_true, css, open_blank_tab, wait }
-import ./helpers { Silence, card_title, clock, play_until_midnight }
-import ./rules/playing
+import test_tabs { BoundingBox, BrowserTab, becomes_true, css, open_tab, wait }
+import ./helpers {
+  Silence, card_title, hurry_downstairs, hurry_to_midnight, night_button, open_window, play_moves,
+  time_shown, wait_until,
+}
+import ./rules/playing { lessons }
 import ./synth { Synth }
 
 with test_tabs, Synth = Silence {}
-
-fn open_at(width: Int, height: Int) -> BrowserTab {
-  tab = open_blank_tab()
-  tab.resize(width, height)
-  tab.visit("/")
-  tab
-}
 
 // A step would scroll to its target, so this only measures.
 fn is_in_view(tab: BrowserTab, target: Str, height: Int) -> Bool {
@@ -51,10 +47,10 @@ const windows = [
 
 test "during play, the controls, every pig's figures and the sounds' names are in view" {
   set_time_limit(120s)
-  tab = open_at(1280, 720)
+  tab = open_window((1280, 720))
   tab.set_frame_rate(4)
   (number, moons) = each((1, 0), (5, 4), (6, 2))
-  tab.click(css("nav button:nth-of-type({number})"))
+  tab.click(night_button(number))
   tab.click("Begin the evening")
   for (width, height) in windows {
     tab.resize(width, height)
@@ -69,19 +65,18 @@ test "during play, the controls, every pig's figures and the sounds' names are i
 }
 
 test "the last night names all six of its sounds" {
-  tab = test_tabs.open_tab("/")
+  tab = open_tab("/")
   tab.click("Night 6: Full House, 0 stars")
   expect tab.texts(css(".key li")) == ["Fridge", "Kettle", "Steps", "Door", "Cuckoo", "Pipes"]
 }
 
 test "the Midnight card leaves the timeline in view" {
   set_time_limit(120s)
-  tab = open_at(390, 664)
+  tab = open_window((390, 664))
   tab.set_frame_rate(4)
-  tab.click(css("nav button:nth-of-type({each(1, 6)})"))
+  tab.click(night_button(each(1, 6)))
   tab.click("Begin the evening")
-  tab.click("Hurry to midnight")
-  wait(7s)
+  hurry_to_midnight(tab)
   expect card_title(tab) == "Midnight"
   for (width, height) in windows {
     tab.resize(width, height)
@@ -92,13 +87,13 @@ test "the Midnight card leaves the timeline in view" {
 
 test "on a short phone, the button that begins the game isn't hidden behind the controls" {
   set_time_limit(120s)
-  expect is_in_view(open_at(390, 664), "Begin the evening", 664)
+  expect is_in_view(open_window((390, 664)), "Begin the evening", 664)
 }
 
 test "in any window, every card is in view, and so is the game when it goes" {
   set_time_limit(120s)
   (width, height) = each((320, 568), (360, 640), (390, 664), (390, 844), (740, 360), (1024, 600))
-  tab = open_at(width, height)
+  tab = open_window((width, height))
   tab.set_frame_rate(4)
 
   // The last night has the longest ending, with a sentence for each of four pigs.
@@ -112,7 +107,7 @@ test "in any window, every card is in view, and so is the game when it goes" {
     }
 
     expect becomes_true(10s, () => card_title(tab) == title)
-    wait(1100ms)
+    wait(1100ms)  // The Midnight card takes Enter only after a second.
     expect is_in_view(tab, css(".note h2"), height) and is_in_view(tab, css(".note .go"), height)
     expect_in_window(tab, ".note button", width, height)
     expect_clear_of(tab, ".note button", ".controls")
@@ -124,10 +119,12 @@ test "in any window, every card is in view, and so is the game when it goes" {
 
 test "looking back, the strip, a visit, the choices and every pig's figures are in view" {
   set_time_limit(120s)
-  tab = open_at(390, 664)
+  tab = open_window((390, 664))
+  tab.set_frame_rate(10)
   tab.click("Night 6: Full House, 0 stars")
   tab.click("Begin the evening")
-  play_until_midnight(tab, playing.solution(:full_house))
+  play_moves(tab, lessons(:full_house))
+  hurry_downstairs(tab)
   tab.press("escape")
   tab.click("Look back")
   tab.type("Minute", "0")
@@ -148,14 +145,11 @@ test "looking back, the strip, a visit, the choices and every pig's figures are 
 
 test "a finger drags to a minute on the strip, picks a visit, and plays on" {
   set_time_limit(120s)
-  tab = open_blank_tab()
-  tab.add_touch_screen()
-  tab.resize(390, 664)
-  tab.visit("/")
+  tab = open_window((390, 664), has_touch: true)
   tab.set_frame_rate(10)
   tab.tap("Begin the evening")
-  helpers.play_moves(tab, [:feed(13), :peek(23), :feed(43)])
-  helpers.wait_until(tab, 50)
+  play_moves(tab, [:feed(13), :peek(23), :feed(43)])
+  wait_until(tab, 50)
   tab.tap("Pause")
   tab.tap("Look back")
 
@@ -166,10 +160,10 @@ test "a finger drags to a minute on the strip, picks a visit, and plays on" {
   tab.finger_move(lanes, width * 0.6, 20.0)
   tab.finger_move(lanes, width * 0.5, 20.0)
   tab.finger_up()
-  expect clock(tab) == "9:30 pm"
+  expect time_shown(tab) == "9:30 pm"
   tab.tap(css("#visit-1"))
-  expect clock(tab) == "9:18 pm"
+  expect time_shown(tab) == "9:18 pm"
   tab.tap("Play from here")
   wait(1s)
-  expect clock(tab) == "9:20 pm"
+  expect time_shown(tab) == "9:20 pm"
 }

@@ -1,8 +1,9 @@
 // Looking back, which changes nothing.
 import test_tabs { css, wait }
 import ./helpers {
-  NoLayout, Silence, begin_night, card_title, clock, hold, hurry_downstairs, is_open, look_back_at,
-  paused_after_three_visits, play_moves, readings, ready_to_raid, visit_lines, wait_until,
+  NoLayout, Silence, begin_night, card_title, ending_time, hold, hurry_downstairs, is_open,
+  look_back_at, paused_after_three_visits, play_moves, raid_time, readings, ready_to_raid,
+  time_shown, visit_lines, wait_until,
 }
 import ./ruler { Ruler }
 import ./synth { Synth }
@@ -44,7 +45,9 @@ test "the house and the gauges show the picked minute, in silence, and stay ther
   hold(tab, 3s)
 
   // The tap at 9:23 has had him squealing for 24 ticks, which is 48 of 300.
-  expect clock(tab) == "9:26 pm" and not is_open(tab) and tab.texts(css(".wheek")) == ["WHEEK!"]
+  expect time_shown(tab) == "9:26 pm"
+    and not is_open(tab)
+    and tab.texts(css(".wheek")) == ["WHEEK!"]
   expect tab.count(css(".in-ear.sound-fridge")) == 1 and tab.count(css(".ripple")) == 1
   expect tab.attribute(css("[role=meter]"), "aria-valuenow") == "16"
   expect Synth.play.calls.size == tones
@@ -58,17 +61,17 @@ test "the keys and the arrows step through minutes when the fridge was open, and
   var clocks = List<Text>()
   for _ in 0..3 {
     if by_key { tab.press("right") } else { tab.click("A minute later") }
-    clocks.push(clock(tab))
+    clocks.push(time_shown(tab))
     expect tab.is_visible("The fridge was open at 9:15 pm.") == (clocks.size == 2)
   }
 
   expect clocks == ["9:13 pm", "9:13 pm", "9:16 pm"]
   tab.press_in("Minute", "end")
   tab.press_in("A minute later", "enter")
-  expect clock(tab) == "9:50 pm"
+  expect time_shown(tab) == "9:50 pm"
   tab.press_in("Minute", "home")
   tab.press_in("A minute earlier", "enter")
-  expect clock(tab) == "9:00 pm"
+  expect time_shown(tab) == "9:00 pm"
 }
 
 test "a visit says when it taught nothing, or nothing yet" {
@@ -86,17 +89,17 @@ test "a visit says when it taught nothing, or nothing yet" {
 }
 
 test "looking back from a paused raid leaves it to be finished" {
-  tab = ready_to_raid()
+  tab = ready_to_raid(1)
   tab.key_down("space")
   wait(4s)
   tab.press("escape")
   tab.key_up("space")
   tab.press_in("Look back", each("space", "enter"))
-  expect clock(tab) == "12:00 am" and not is_open(tab) and tab.is_focused("Minute")
+  expect time_shown(tab) == "12:00 am" and not is_open(tab) and tab.is_focused("Minute")
   hold(tab, 1s)
   tab.press("escape")
   expect card_title(tab) == "Paused" and is_open(tab)
-  hold(tab, 4400ms)
+  hold(tab, raid_time - 4s + ending_time)
   expect card_title(tab) == "Cake, in perfect silence"
 }
 
@@ -110,7 +113,7 @@ test "from an ending, midnight is the latest minute, and the bars stand in for t
   expect tab.value("Minute") == "180"
   tab.type("Minute", "0")
   tab.click(css("#visit-0"))
-  expect clock(tab) == "12:00 am" and tab.texts(css(".baby b")) == ["Fast asleep"]
+  expect time_shown(tab) == "12:00 am" and tab.texts(css(".baby b")) == ["Fast asleep"]
   expect tab.count(css(".curves")) == 0 and tab.attribute("Minute", "max") == "180"
 
   // Enter is still down as the card comes back, and mustn't press "Try again".
@@ -125,7 +128,7 @@ test "choosing a night puts an end to looking back" {
   tab = paused_after_three_visits()
   look_back_at(tab, 30)
   tab.click("Night 2: The Cuckoo, 0 stars")
-  expect card_title(tab) == "Night 2: The Cuckoo" and clock(tab) == "9:00 pm"
+  expect card_title(tab) == "Night 2: The Cuckoo" and time_shown(tab) == "9:00 pm"
 }
 
 test "the hint warns that playing on gives up the mark, until it has been given up" {

@@ -1,10 +1,10 @@
 import test_tabs { BrowserTab, css, open_tab, wait }
 import ./helpers {
-  NoLayout, Silence, begin, begin_night, card_title, clock, hold, hurry_downstairs, look_back_at,
-  play_moves, play_until_midnight, ready_to_raid, wait_until,
+  NoLayout, Silence, begin_night, card_title, hold, hurry_downstairs, look_back_at, night_button,
+  play_moves, raid, raid_time, ready_to_raid, time_shown, wait_until,
 }
 import ./ruler { Ruler }
-import ./rules/playing { Move }
+import ./rules/playing { lessons, noisy_start }
 import ./synth { Synth }
 
 with test_tabs, Synth = Silence {}, Ruler = NoLayout {}
@@ -12,34 +12,34 @@ with test_tabs, Synth = Silence {}, Ruler = NoLayout {}
 fn lit_stars(tab: BrowserTab) -> Int { tab.count(css("nav .lit")) }
 
 test "stars outlast a reload, which opens the first night that's still to be won" {
-  tab = ready_to_raid()
+  tab = ready_to_raid(1)
   expect lit_stars(tab) == 0
-  hold(tab, 6200ms)
+  hold(tab, raid_time)
   tab.reload()
   expect lit_stars(tab) == 3 and card_title(tab) == "Night 2: The Cuckoo"
 }
 
 test "a worse win doesn't take stars away" {
-  tab = ready_to_raid()
-  hold(tab, 6200ms)
+  tab = ready_to_raid(1)
+  hold(tab, raid_time)
   tab.click("Night 1: The Kettle, 3 stars, in one go")
   tab.click("Begin the evening")
-  noise: List<Move> = [:peek(0), :peek(4), :peek(8)]
-  play_until_midnight(tab, noise + playing.solution(:kettle))
-  hold(tab, 8200ms)
+  play_moves(tab, noisy_start + lessons(:kettle))
+  hurry_downstairs(tab)
+  raid(tab)
   expect tab.texts(css(".stars .earned")) == ["Get the snack", "Have a leaf left over"]
   expect lit_stars(tab) == 3
 }
 
 test "choosing another night in the middle of a hold starts it clean" {
-  tab = begin()
+  tab = begin_night(1, frame_rate: 60)
   tab.key_down("space")
   wait(1s)
   tab.click("Night 4: Both Ends, 0 stars")
   tab.click("Begin the evening")
   wait(1s)
   expect tab.count(css(".fridge.open")) == 0 and tab.count(css(".ripple")) == 0
-  expect tab.texts(css(".lettuce b")) == ["14 of 14"] and clock(tab) == "9:02 pm"
+  expect tab.texts(css(".lettuce b")) == ["14 of 14"] and time_shown(tab) == "9:02 pm"
 }
 
 test "saved stars that make no sense are ignored" {
@@ -60,7 +60,7 @@ test "stars that were saved for each of the six nights are still found" {
   expect lit_stars(tab) == 2 and tab.count(css("nav button:nth-of-type({number}) .lit")) == 2
 }
 
-fn first_button(tab: BrowserTab) -> Text { tab.name_of(css("nav button:first-of-type")) }
+fn first_button(tab: BrowserTab) -> Text { tab.name_of(night_button(1)) }
 
 // The marks on the ending card, and on the nights' buttons.
 fn marks(tab: BrowserTab) -> (Int, Int) { (tab.count(css(".one-go")), tab.count(css("nav .mark"))) }
@@ -77,7 +77,7 @@ test "only looking keeps the mark, and a later loss takes nothing away" {
   look_back_at(tab, 5)
   tab.click("Play from here")
   hurry_downstairs(tab)
-  hold(tab, 3s)
+  raid(tab)
   expect card_title(tab) == "Wheeked!" and marks(tab) == (0, 1)
   tab.reload()
   expect first_button(tab) == "Night 1: The Kettle, 3 stars, in one go" and marks(tab) == (0, 1)
@@ -85,7 +85,7 @@ test "only looking keeps the mark, and a later loss takes nothing away" {
 
 test "a win after going back has no mark, until a win in one go, however few its stars" {
   set_time_limit(120s)
-  tab = ready_to_raid()
+  tab = ready_to_raid(1)
   tab.press("escape")
   look_back_at(tab, 178)
   tab.click("Play from here")
@@ -94,9 +94,9 @@ test "a win after going back has no mark, until a win in one go, however few its
   tab.reload()
   tab.click("Night 1: The Kettle, 3 stars")
   tab.click("Begin the evening")
-  noise: List<Move> = [:peek(0), :peek(4), :peek(8)]
-  play_until_midnight(tab, noise + playing.solution(:kettle))
-  hold(tab, 8200ms)
+  play_moves(tab, noisy_start + lessons(:kettle))
+  hurry_downstairs(tab)
+  raid(tab)
   expect tab.count(css(".stars .earned")) == 2 and marks(tab) == (1, 1) and lit_stars(tab) == 3
 }
 
@@ -120,8 +120,9 @@ test "starting again from nine by any route is a fresh try" {
   }
 
   tab.click(if route == :start_over { "Begin the evening" } else { "Play from here" })
-  play_until_midnight(tab, playing.solution(:kettle))
-  hold(tab, 8200ms)
+  play_moves(tab, lessons(:kettle))
+  hurry_downstairs(tab)
+  raid(tab)
   expect marks(tab) == (1, 1)
 }
 
@@ -130,8 +131,10 @@ test "a night that was won before there was a way back has the mark, and keeps i
   tab.store(:local, "progress", "\{\"stars\":\{\"cuckoo\":2}}")
   tab.reload()
   expect tab.is_visible("Night 2: The Cuckoo, 2 stars, in one go") and marks(tab) == (0, 1)
+  tab.set_frame_rate(10)
   tab.click("Begin the evening")
-  play_until_midnight(tab, playing.solution(:kettle))
+  play_moves(tab, lessons(:kettle))
+  hurry_downstairs(tab)
   tab.press("escape")
   tab.click("Look back")
   tab.click("Play from here")

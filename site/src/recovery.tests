@@ -2,10 +2,12 @@
 // These tests turn it back by hand, and test/killed.mjs kills a real browser.
 import random
 import test_tabs { BrowserTab, css, open_blank_tab, open_tab, wait }
-import ./helpers { NoLayout, Silence, card_title, clock, hold, readings }
+import ./helpers {
+  NoLayout, Silence, card_title, hold, kept, night_button, night_card_and_time, raid, readings,
+}
 import ./ruler { Ruler }
 import ./rules/levels { Level }
-import ./rules/playing
+import ./rules/playing { solution }
 import ./synth { Synth }
 
 with test_tabs, Synth = Silence {}, Ruler = NoLayout {}
@@ -30,18 +32,14 @@ fn crash(tab: BrowserTab, on_disk: Snapshot) -> BrowserTab {
 
 // Takes up a raid that's two ticks short of three stars.
 fn open_last_moment(tab: BrowserTab, level: Level, has_gone_back: Bool) {
-  raid = playing.solution(level).last() else panic("it ends with a raid")
+  raid = solution(level).last() else panic("it ends with a raid")
   tick = raid.start() + raid.length() - 2
-  tab.store(:local, "night", helpers.kept(level, tick, has_gone_back: has_gone_back))
+  tab.store(:local, "night", kept(level, tick, has_gone_back: has_gone_back))
   tab.reload()
 }
 
 fn night_buttons(tab: BrowserTab) -> List<Text> {
-  List.filled_by(Level.all.size, i => tab.name_of(css("nav button:nth-of-type({i + 1})")))
-}
-
-fn opening(tab: BrowserTab) -> List<Text> {
-  tab.texts(css("[aria-current=step] b")) + [card_title(tab), clock(tab)]
+  List.filled_by(Level.all.size, i => tab.name_of(night_button(i + 1)))
 }
 
 type Outcome = win | loss | giving_up | pause
@@ -57,7 +55,7 @@ test "whatever a crash turns back, it takes no star, and brings back no night th
   var moments: List<(Snapshot, List<Text>?)> = [(snapshot(tab), none)]
   for outcome in outcomes {
     open_last_moment(tab, Level.all[rng.below(2)], rng.below(2) == 0)
-    moments.push((snapshot(tab), opening(tab)))
+    moments.push((snapshot(tab), night_card_and_time(tab)))
     match outcome {
       :win => hold(tab, 500ms)
       :loss => tab.press("space")
@@ -75,7 +73,7 @@ test "whatever a crash turns back, it takes no star, and brings back no night th
   briefing = ["{unwon.number()}", "Night {unwon.number()}: {unwon.title}", "9:00 pm"]
   for _, (on_disk, in_play) in reverse moments {
     tab = crash(tab, on_disk)
-    expect night_buttons(tab) == buttons and opening(tab) == (in_play else briefing)
+    expect night_buttons(tab) == buttons and night_card_and_time(tab) == (in_play else briefing)
   }
 
   // The crash doesn't count against the next night that's played.
@@ -83,19 +81,19 @@ test "whatever a crash turns back, it takes no star, and brings back no night th
   tab.click("Begin the evening")
   tab.reload()
   wait(100ms)
-  expect night_buttons(tab) == buttons and opening(tab) == ["6", "Paused", "9:00 pm"]
+  expect night_buttons(tab) == buttons and night_card_and_time(tab) == ["6", "Paused", "9:00 pm"]
 }
 
 test "a won night stays gone even if the next had been begun before the crash" {
   var tab = open_tab("/")
   open_last_moment(tab, :kettle, false)
   on_disk = snapshot(tab)
-  hold(tab, 2500ms)
+  raid(tab)
   tab.click("Next night")
   tab.click("Begin the evening")
   wait(1s)
   tab = crash(tab, on_disk)
-  expect opening(tab) == ["2", "Night 2: The Cuckoo", "9:00 pm"]
+  expect night_card_and_time(tab) == ["2", "Night 2: The Cuckoo", "9:00 pm"]
 }
 
 // This is just what the page saved before it made any backups.
@@ -121,7 +119,7 @@ test "the backups that players already have are still read" {
   first = open_tab("/")
   first.store_file("thrown_away", "7".bytes)
   first.store_file("wins/kettle-3-true", `{"level":"kettle","stars":3,"is_one_go":true}`.bytes)
-  tab = crash(first, [("night", helpers.kept(:kettle, 400)), ("thrown_away", "6")])
+  tab = crash(first, [("night", kept(:kettle, 400)), ("thrown_away", "6")])
   expect card_title(tab) == "Night 2: The Cuckoo" and tab.stored(:local, "thrown_away") == "7"
   expect tab.is_visible("Night 1: The Kettle, 3 stars, in one go")
 }

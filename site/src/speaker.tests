@@ -1,11 +1,13 @@
-import test_tabs { BrowserTab, css, open_tab, wait }
-import ./helpers { NoLayout, Silence, begin, card_title, hold, play_until_midnight, ready_to_raid }
+import test_tabs { css, wait }
+import ./helpers {
+  NoLayout, Silence, begin_night, card_title, hold, look_back_at, minute_time, ready_to_raid,
+  tick_time, time_shown,
+}
 import ./ruler { Ruler }
-import ./rules/playing
 
 test "the fridge and the squeal are heard until the page is muted"
     with test_tabs, Synth = Silence {}, Ruler = NoLayout {} {
-  tab = begin()
+  tab = begin_night(1, frame_rate: 60)
   tab.press("space")
   expect Synth.play.calls.map(call => call.args.tone.from) == [170, 2300, 900]
   tab.click("Mute")
@@ -15,15 +17,6 @@ test "the fridge and the squeal are heard until the page is muted"
   expect tab.attribute("Mute", "aria-pressed") == "true"
 }
 
-// These lessons leave the pipes, at three minutes past midnight, to tip Mabel over.
-fn third_night_at_midnight() -> BrowserTab {
-  tab = open_tab("/")
-  tab.click("Night 3: Mind the Gap, 0 stars")
-  tab.click("Begin the evening")
-  play_until_midnight(tab, playing.solution(:gap))
-  tab
-}
-
 // A squeal is a tone that rises by an octave, from the pig's own pitch.
 fn count_squeals(tones: [Tone], pitch: Int) -> Int {
   tones.count(tone => tone.from == pitch and tone.to == 2 * pitch)
@@ -31,7 +24,8 @@ fn count_squeals(tones: [Tone], pitch: Int) -> Int {
 
 test "the squeal that gives the raid away is heard"
     with test_tabs, Synth = Silence {}, Ruler = NoLayout {} {
-  tab = third_night_at_midnight()
+  // The pipes tip Mabel over at three minutes past midnight.
+  tab = ready_to_raid(3)
   earlier = Synth.play.calls.size
   hold(tab, 4s)
   expect card_title(tab) == "Wheeked!"
@@ -42,19 +36,13 @@ test "the squeal that gives the raid away is heard"
 test "each pig is heard as soon as it's seen to squeal, and never while it's quiet"
     with test_tabs, Synth = Silence {}, Ruler = NoLayout {} {
   set_time_limit(120s)
-  (night, neighbor, neighbors_pitch) = each(
-    ("Night 3: Mind the Gap, 0 stars", "mabel", 1100),
-    ("Night 5: Old Habits, 0 stars", "admiral", 720),
-  )
+  (night, neighbor, neighbors_pitch) = each((3, "mabel", 1100), (5, "admiral", 720))
   first_tap = each(0, 31, 52)
-  tab = open_tab("/")
-  tab.set_frame_rate(20)
-  tab.click(night)
-  tab.click("Begin the evening")
+  tab = begin_night(night, frame_rate: 20)
   var were_squealing = [false, false]
   for step in 0..180 {
     earlier = Synth.play.calls.size
-    if step % 70 == first_tap { tab.press("space") } else { wait(50ms) }
+    if step % 70 == first_tap { tab.press("space") } else { wait(tick_time) }
     tones = Synth.play.calls[earlier..].map(call => call.args.tone)
     for i, (name, pitch) in [("pickle", 1300), (neighbor, neighbors_pitch)] {
       is_squealing = tab.count(css("#mind-{name}.squealing")) == 1
@@ -71,7 +59,7 @@ type WayOn = carry_on | play_from_here | hold_raid
 test "however a night that has come back is taken up, that switches the sound on"
     with test_tabs, Synth = Silence {}, Ruler = NoLayout {} {
   way = each(WayOn.all)
-  tab = ready_to_raid()
+  tab = ready_to_raid(1)
   if way == :hold_raid { tab.key_down("space") }
   earlier = Synth.switch_on.calls.size
   tab.reload()
@@ -80,7 +68,7 @@ test "however a night that has come back is taken up, that switches the sound on
   match way {
     :carry_on => tab.click("Carry on")
     :play_from_here => {
-      helpers.look_back_at(tab, 30)
+      look_back_at(tab, 30)
       tab.click("Play from here")
     }
     :hold_raid => tab.key_down("space")
@@ -91,11 +79,8 @@ test "however a night that has come back is taken up, that switches the sound on
 
 test "the browser's own audio takes every noise of the house" with test_tabs {
   set_time_limit(120s)
-  tab = open_tab("/")
-  tab.set_frame_rate(4)
-  tab.click("Night 6: Full House, 0 stars")
-  tab.click("Begin the evening")
+  tab = begin_night(6, frame_rate: 4)
   hold(tab, 1500ms)
-  wait(22s)
-  expect helpers.clock(tab) == "9:58 pm" and tab.texts(css(".lettuce b")) == ["10 of 14"]
+  wait(minute_time * 55)
+  expect time_shown(tab) == "9:58 pm" and tab.texts(css(".lettuce b")) == ["10 of 14"]
 }
