@@ -60,7 +60,7 @@ inBothThemes("the leaves that are left can be counted, and the button fills", as
   for (let i = 1; i <= 14; i++) leaves.push(await ink(`.leaves > :nth-child(${i})`))
   assert(Math.min(...leaves.slice(0, 6)) > 2 * Math.max(...leaves.slice(6)), `${leaves}`)
 
-  // A hold is too quick to take pictures of. That it sets this figure is in readings.tests.
+  // A hold is too quick to take pictures of. That it sets this figure is in panels/controls.tests.
   await browser.press("Carry on")
   const fills = []
   for (const percent of [0, 25, 50, 75, 100]) {

@@ -1,9 +1,6 @@
 // The ways of holding the button, alone and together.
 import test_tabs { becomes_true, css, open_tab, role, wait }
-import ./helpers {
-  NoLayout, Silence, begin_night, caption, card_title, ending_time, evening_time, hold_button,
-  hurry_to_midnight, is_open, night_button, raid_time, ready_to_raid, time_shown,
-}
+import ./helpers { NoLayout, Silence, begin_night, caption, card_title, ending_time, evening_time, hold_button, hurry_to_midnight, is_open, night_button, raid_time, ready_to_raid, time_shown }
 import ./ruler { Ruler }
 import ./synth { Synth }
 

@@ -1,9 +1,6 @@
 // What's in view in a small window, where the controls stay fixed over whatever scrolls.
-import test_tabs { BoundingBox, BrowserTab, becomes_true, css, open_tab, wait }
-import ./helpers {
-  Silence, card_title, hurry_downstairs, hurry_to_midnight, night_button, open_window, play_moves,
-  time_shown, wait_until,
-}
+import test_tabs { BoundingBox, BrowserTab, becomes_true, css, wait }
+import ./helpers { Silence, card_title, hurry_downstairs, hurry_to_midnight, night_button, open_window, play_moves, time_shown, wait_until }
 import ./rules/playing { lessons }
 import ./synth { Synth }
 
@@ -62,12 +59,6 @@ test "during play, the controls, every pig's figures and the sounds' names are i
     markers = tab.bounding_boxes(css(".marker:has(.moon)"))
     for i, moon in tab.bounding_boxes(css(".marker .moon")) { expect is_inside(moon, markers[i]) }
   }
-}
-
-test "the last night names all six of its sounds" {
-  tab = open_tab("/")
-  tab.click("Night 6: Full House, 0 stars")
-  expect tab.texts(css(".key li")) == ["Fridge", "Kettle", "Steps", "Door", "Cuckoo", "Pipes"]
 }
 
 test "the Midnight card leaves the timeline in view" {

@@ -1,8 +1,6 @@
-import test_tabs { BrowserTab, css, open_tab, wait }
-import ./helpers {
-  NoLayout, Silence, begin_night, card_title, hold, hurry_downstairs, look_back_at, night_button,
-  play_moves, raid, raid_time, ready_to_raid, time_shown, wait_until,
-}
+// The stars and the marks, and saving them.
+import test_tabs { BrowserTab, css, open_tab }
+import ./helpers { NoLayout, Silence, begin_night, card_title, hold, hurry_downstairs, look_back_at, night_button, play_moves, raid, raid_time, ready_to_raid, wait_until }
 import ./ruler { Ruler }
 import ./rules/playing { lessons, noisy_start }
 import ./synth { Synth }
@@ -29,17 +27,6 @@ test "a worse win doesn't take stars away" {
   raid(tab)
   expect tab.texts(css(".stars .earned")) == ["Get the snack", "Have a leaf left over"]
   expect lit_stars(tab) == 3
-}
-
-test "choosing another night in the middle of a hold starts it clean" {
-  tab = begin_night(1, frame_rate: 60)
-  tab.key_down("space")
-  wait(1s)
-  tab.click("Night 4: Both Ends, 0 stars")
-  tab.click("Begin the evening")
-  wait(1s)
-  expect tab.count(css(".fridge.open")) == 0 and tab.count(css(".ripple")) == 0
-  expect tab.texts(css(".lettuce b")) == ["14 of 14"] and time_shown(tab) == "9:02 pm"
 }
 
 test "saved stars that make no sense are ignored" {

@@ -1,9 +1,6 @@
 // The browser cancels a touch when something interrupts it, such as an incoming call.
 import test_tabs { BrowserTab, css, wait }
-import ./helpers {
-  Silence, begin_night, card_title, ending_time, hold_button, is_open, raid_time, ready_to_raid,
-  time_shown,
-}
+import ./helpers { Silence, begin_night, card_title, ending_time, hold_button, is_open, raid_time, ready_to_raid, time_shown }
 import ./synth { Synth }
 
 with test_tabs, Synth = Silence {}
