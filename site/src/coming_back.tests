@@ -1,6 +1,10 @@
 // Picking up a night after the page has been reloaded, or closed and opened again.
 import test_tabs { BrowserTab, css, open_tab, wait }
-import ./helpers { NoLayout, Silence, begin_night, card_title, ending_time, hold, is_open, look_back_at, minute_time, paused_after_three_visits, play_moves, readings, ready_to_raid, time_shown, two_frames, visit_lines, wait_until }
+import ./helpers {
+  NoLayout, Silence, begin_night, card_title, ending_time, hold, is_open, look_back_at, minute_time,
+  paused_after_three_visits, play_moves, readings, ready_to_raid, time_shown, two_frames,
+  visit_lines, wait_until,
+}
 import ./ruler { Ruler }
 import ./synth { Synth }
 

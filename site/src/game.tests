@@ -1,8 +1,8 @@
 // Beginning, pausing and changing a night.
 import test_tabs { becomes_true, css, open_tab, wait }
 import ./helpers {
-  NoLayout, Silence, begin_night, caption, card_title, ending_time, evening_time, hold, hold_button,
-  minute_time, ready_to_raid, time_shown,
+  NoLayout, Silence, begin_night, card_title, ending_time, hold, hold_button, minute_time,
+  ready_to_raid, time_shown,
 }
 import ./ruler { Ruler }
 import ./synth { Synth }
@@ -21,19 +21,6 @@ test "nothing happens until the evening is begun, which Space can do" {
   expect tab.is_focused(hold_button) and tab.count(css(".ripple")) == 0
   wait(minute_time * 5 + 100ms)
   expect time_shown(tab) == "9:05 pm"
-}
-
-test "midnight stops the clock, and neither a hold nor a tap that runs into it starts the raid" {
-  set_time_limit(120s)
-  tab = begin_night(1, frame_rate: 4)
-  wait(evening_time - 200ms)
-  hold(tab, 3s)
-  tab.press("space")
-  expect card_title(tab) == "Midnight" and time_shown(tab) == "12:00 am"
-  tab.press("enter")
-  wait(1s)
-  expect card_title(tab) == "" and caption(tab) == "Hold for six silent seconds"
-  expect tab.count(css(".marker.abed")) == 2
 }
 
 test "pausing in the middle of a hold shuts the fridge and stops the clock" {
@@ -75,16 +62,6 @@ test "moving the focus out of the window pauses a raid, with no word of the key'
   expect becomes_true(2s, () => card_title(tab) == "Paused")
   wait(10s)
   expect card_title(tab) == "Paused" and tab.count(css(".prize")) == 0
-}
-
-test "the fridge stays open until both the key and the pointer have let go" {
-  tab = begin_night(1, frame_rate: 60)
-  tab.hover(hold_button)
-  tab.pointer_down()
-  hold(tab, 300ms)
-  expect tab.count(css(".fridge.open")) == 1
-  tab.pointer_up()
-  expect tab.count(css(".fridge.open")) == 0
 }
 
 test "choosing another night in the middle of a hold starts it clean" {

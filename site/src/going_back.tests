@@ -1,6 +1,10 @@
 // Playing on from a minute that's been picked.
 import test_tabs { css, wait }
-import ./helpers { NoLayout, Silence, begin_night, card_title, ending_time, hold, hold_button, hour_time, is_open, look_back_at, minute_time, paused_after_three_visits, play_moves, raid, raid_time, readings, ready_to_raid, time_shown, two_frames, visit_lines, wait_until }
+import ./helpers {
+  NoLayout, Silence, begin_night, card_title, ending_time, hold, hold_button, hour_time, is_open,
+  look_back_at, minute_time, paused_after_three_visits, play_moves, raid, raid_time, readings,
+  ready_to_raid, time_shown, two_frames, visit_lines, wait_until,
+}
 import ./ruler { Ruler }
 import ./rules/playing { Move }
 import ./synth { Synth }

@@ -1,6 +1,9 @@
 // The kept night is shared by all of a browser's tabs, and shares its room with the stars.
 import test_tabs { css, open_tab, wait }
-import ./helpers { NoLayout, Silence, begin_night, card_title, hold, look_back_at, minute_time, night_card_and_time, paused_after_three_visits, raid_time, ready_to_raid, time_shown, wait_until }
+import ./helpers {
+  NoLayout, Silence, begin_night, card_title, hold, look_back_at, minute_time, night_card_and_time,
+  paused_after_three_visits, raid_time, ready_to_raid, time_shown, wait_until,
+}
 import ./ruler { Ruler }
 import ./synth { Synth }
 

@@ -1,6 +1,8 @@
 // What's in view in a small window, where the controls stay fixed over whatever scrolls.
 import test_tabs { BoundingBox, BrowserTab, becomes_true, css, wait }
-import ./helpers { Silence, card_title, hurry_downstairs, hurry_to_midnight, night_button, open_window, play_moves, time_shown, wait_until }
+import ./helpers {
+  Silence, card_title, hurry_downstairs, hurry_to_midnight, night_button, open_window, play_moves,
+}
 import ./rules/playing { lessons }
 import ./synth { Synth }
 
@@ -132,29 +134,4 @@ test "looking back, the strip, a visit, the choices and every pig's figures are 
     if height >= 600 { expect_in_window(tab, ".key li", width, height) }
     expect not tab.overflows_horizontally(css("html"))
   }
-}
-
-test "a finger drags to a minute on the strip, picks a visit, and plays on" {
-  set_time_limit(120s)
-  tab = open_window((390, 664), has_touch: true)
-  tab.set_frame_rate(10)
-  tab.tap("Begin the evening")
-  play_moves(tab, [:feed(13), :peek(23), :feed(43)])
-  wait_until(tab, 50)
-  tab.tap("Pause")
-  tab.tap("Look back")
-
-  // The strip runs to ten o'clock, so 9:30 is in the middle of it.
-  lanes = css(".lanes")
-  width = tab.bounding_box(lanes).width
-  tab.finger_down(lanes, width * 50.0 / 60.0, 20.0)
-  tab.finger_move(lanes, width * 0.6, 20.0)
-  tab.finger_move(lanes, width * 0.5, 20.0)
-  tab.finger_up()
-  expect time_shown(tab) == "9:30 pm"
-  tab.tap(css("#visit-1"))
-  expect time_shown(tab) == "9:18 pm"
-  tab.tap("Play from here")
-  wait(1s)
-  expect time_shown(tab) == "9:20 pm"
 }

@@ -1,6 +1,10 @@
 // Looking back, which changes nothing.
 import test_tabs { css, wait }
-import ./helpers { NoLayout, Silence, begin_night, card_title, ending_time, hold, hurry_downstairs, is_open, look_back_at, paused_after_three_visits, play_moves, raid_time, readings, ready_to_raid, time_shown, visit_lines, wait_until }
+import ./helpers {
+  NoLayout, Silence, begin_night, card_title, ending_time, hold, hurry_downstairs, is_open,
+  look_back_at, paused_after_three_visits, play_moves, raid_time, readings, ready_to_raid,
+  time_shown, visit_lines, wait_until,
+}
 import ./ruler { Ruler }
 import ./synth { Synth }
 

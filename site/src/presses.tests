@@ -1,6 +1,9 @@
 // A press works only the button that it was aimed at, whatever comes up under it.
 import test_tabs { BoundingBox, BrowserTab, css, wait }
-import ./helpers { Silence, WindowSize, caption, card_title, ending_time, hold_button, kept, open_window, raid_time, readings, time_shown, wait_until }
+import ./helpers {
+  Silence, WindowSize, caption, card_title, ending_time, hold_button, kept, open_window, raid_time,
+  readings, time_shown, wait_until,
+}
 import ./rules/time { midnight, ticks_per_minute }
 import ./synth { Synth }
 

@@ -1,6 +1,9 @@
 // The stars and the marks, and saving them.
 import test_tabs { BrowserTab, css, open_tab }
-import ./helpers { NoLayout, Silence, begin_night, card_title, hold, hurry_downstairs, look_back_at, night_button, play_moves, raid, raid_time, ready_to_raid, wait_until }
+import ./helpers {
+  NoLayout, Silence, begin_night, card_title, hold, hurry_downstairs, look_back_at, night_button,
+  play_moves, raid, raid_time, ready_to_raid, wait_until,
+}
 import ./ruler { Ruler }
 import ./rules/playing { lessons, noisy_start }
 import ./synth { Synth }

@@ -2,7 +2,9 @@
 // These tests turn it back by hand, and test/killed.mjs kills a real browser.
 import random
 import test_tabs { BrowserTab, css, open_blank_tab, open_tab, wait }
-import ./helpers { NoLayout, Silence, card_title, hold, kept, night_button, night_card_and_time, raid, readings }
+import ./helpers {
+  NoLayout, Silence, card_title, hold, kept, night_button, night_card_and_time, raid, readings,
+}
 import ./ruler { Ruler }
 import ./rules/levels { Level }
 import ./rules/playing { solution }

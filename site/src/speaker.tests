@@ -1,6 +1,9 @@
 // What's heard, and when.
 import test_tabs { css, wait }
-import ./helpers { NoLayout, Silence, begin_night, card_title, hold, look_back_at, minute_time, ready_to_raid, tick_time, time_shown }
+import ./helpers {
+  NoLayout, Silence, begin_night, card_title, hold, look_back_at, minute_time, ready_to_raid,
+  tick_time, time_shown,
+}
 import ./ruler { Ruler }
 
 test "the fridge and the squeal are heard until the page is muted"

@@ -1,6 +1,8 @@
 // The timeline, with its noises, its hand and the raid's dashed box.
 import test_tabs { css, open_tab, wait }
-import ../helpers { NoLayout, Silence, begin_night, minute_time, ready_to_raid, time_shown }
+import ../helpers {
+  NoLayout, Silence, begin_night, hurry_downstairs, minute_time, ready_to_raid, time_shown,
+}
 import ../ruler { Ruler }
 import ../synth { Synth }
 
@@ -24,6 +26,14 @@ test "the last night names all six of its sounds" {
   tab = open_tab("/")
   tab.click("Night 6: Full House, 0 stars")
   expect tab.texts(css(".key li")) == ["Fridge", "Kettle", "Steps", "Door", "Cuckoo", "Pipes"]
+}
+
+test "the kettles fade from the timeline at midnight" {
+  tab = begin_night(1)
+  expect tab.count(css(".marker.abed")) == 0
+  hurry_downstairs(tab)
+  wait(1s)
+  expect tab.count(css(".marker.abed")) == 2
 }
 
 test "the dashed box follows the hand until the raid begins, and then stays put" {
