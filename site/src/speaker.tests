@@ -81,7 +81,7 @@ test "however a night that has come back is taken up, that switches the sound on
 test "the browser's own audio takes every noise of the house" with test_tabs {
   set_time_limit(120s)
   tab = begin_night(6, frame_rate: 4)
-  hold(tab, 1500ms)
+  hold(tab, 1500ms)  // With the wait, that passes the last of the noises, at 9:52.
   wait(minute_time * 55)
   expect time_shown(tab) == "9:58 pm" and tab.texts(css(".lettuce b")) == ["10 of 14"]
 }
