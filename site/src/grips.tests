@@ -1,9 +1,10 @@
 // What holds the button and what doesn't: the mouse, and several keys and pointers at once.
-import test_tabs { css, wait }
+import test_tabs { css, open_tab, wait }
 import ./helpers {
-  NoLayout, Silence, begin_night, caption, card_title, hold, hold_button, ready_to_raid,
+  NoLayout, Silence, begin_night, caption, card_title, hold, hold_button, kept, ready_to_raid,
 }
 import ./ruler { Ruler }
+import ./rules/time { midnight }
 import ./synth { Synth }
 
 with test_tabs, Synth = Silence {}, Ruler = NoLayout {}
@@ -47,7 +48,12 @@ test "the mouse and a key can hand a raid over, even across a pause" {
 
 // The raid begins with Space down. A key or the mouse goes down if it's up, and up if it's down.
 fn raid_with(inputs: [Input]) {
-  tab = ready_to_raid(1)
+  // This runs hundreds of times, so the evening comes from storage and isn't played again.
+  tab = open_tab("/")
+  tab.store(:local, "night", kept(:kettle, midnight))
+  tab.reload()
+  tab.set_frame_rate(10)
+  tab.click("Carry on")
   tab.hover(hold_button)
   tab.key_down("space")
 
