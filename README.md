@@ -182,8 +182,8 @@ A tap or a click that's aimed at one button never works another that comes up un
 
 **These are proved,** for every setup and every way of playing:
 
-- The rules under "The pigs" and "The lettuce and the baby" hold, and so do those for midnight,
-  dozing off, winning the raid and earning the stars.
+- The rules under "The pigs" and "The lettuce and the baby" hold. So do those that say when midnight
+  comes, when you doze off, when the raid is won and which stars it earns.
 - Going back keeps just what came before the minute that's used, and leaves the night as those
   presses would have made it. It counts as going back unless that minute is 9:00.
 - The winning stretches hold a minute exactly when a raid begun then would have won, given the house
